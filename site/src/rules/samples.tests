@@ -1,0 +1,22 @@
+// A river that's small enough to work out by hand.
+import ./point { Point }
+import ./river { Reach, Spring }
+import ./taste { Taste }
+
+pub const bog = Taste { peat: 80, chalk: 0, iron: 20, pine: 0 }
+pub const downs = Taste { peat: 0, chalk: 60, iron: 0, pine: 40 }
+pub const woods = Taste { peat: 0, chalk: 0, iron: 0, pine: 100 }
+
+pub fn stream(name: Str, dry_flow: Int, taste: Taste) -> Reach {
+  Reach { name, source: :spring(Spring { dry_flow, taste }), head: Point { y: 2.0 } }
+}
+
+pub fn fork(name: Str, take left: Reach, take right: Reach) -> Reach {
+  Reach { name, source: :fork(left, right), head: Point { y: 5.0 } }
+}
+
+// Each stream is 2 km long, and each reach below a fork is 5 km.
+pub fn small_river() -> Reach {
+  upper = fork("Upper Water", stream("Bog Burn", 300, bog), stream("Down Burn", 100, downs))
+  fork("River Test", stream("Wood Burn", 600, woods), upper)
+}
