@@ -20,14 +20,47 @@ pub type Source = spring(Spring) | fork(left: Reach, right: Reach)
 // kilometers.
 pub data Reach { source: Source, name: Text = "", mouth: Point = Point {}, head: Point = Point {} }
 
-pub fn Reach.water(self, weather: Weather) -> Water {
-  match @source {
-    :spring(spring) => Water(weather.swollen(spring.dry_flow, spring.taste), spring.taste)
-    :fork(left, right) => water.mix(left.water(weather), right.water(weather))
+// The flow below a fork is exactly the sum of the flows above it.
+pub spec fn flow_of(reach: Reach, sky: Weather) -> Int {
+  match reach.source {
+    :spring(spring) => weather.flow_in(sky, spring.dry_flow, spring.taste)
+    :fork(left, right) => flow_of(left, sky) + flow_of(right, sky)
   }
 }
 
-pub fn Reach.taste(self, weather: Weather) -> Taste { @water(weather).taste() }
+// Each spring's taste counts in proportion to its flow.
+pub spec fn load_of(reach: Reach, sky: Weather, flavor: Flavor) -> Int {
+  match reach.source {
+    :spring(spring) => flow_of(reach, sky) * spring.taste.percent(flavor)
+    :fork(left, right) => load_of(left, sky, flavor) + load_of(right, sky, flavor)
+  }
+}
+
+// The percent of a flavor that the player is shown for this reach.
+pub spec fn shown_of(reach: Reach, sky: Weather, flavor: Flavor) -> Int {
+  (peat, chalk) = (load_of(reach, sky, :peat), load_of(reach, sky, :chalk))
+  (iron, pine) = (load_of(reach, sky, :iron), load_of(reach, sky, :pine))
+  taste.rounded(peat, chalk, iron, pine, flavor)
+}
+
+pub fn Reach.water(self, sky: Weather) -> Water {
+  claim result.flow == flow_of(self, sky)
+  claim every flavor: Flavor { result.load(flavor) == load_of(self, sky, flavor) }
+
+  match @source {
+    :spring(spring) => Water(sky.swollen(spring.dry_flow, spring.taste), spring.taste)
+    :fork(left, right) => water.mix(left.water(sky), right.water(sky))
+  }
+}
+
+pub fn Reach.taste(self, sky: Weather) -> Taste {
+  claim every flavor: Flavor { result.percent(flavor) == shown_of(self, sky, flavor) }
+  claim every flavor: Flavor {
+    is_rounding(result.percent(flavor), load_of(self, sky, flavor), 100 * flow_of(self, sky))
+  }
+
+  @water(sky).taste()
+}
 
 // The reach that these turns lead to, unless they go on past a spring.
 pub fn Reach.follow(self, turns: [Side]) -> read Reach? {
@@ -43,22 +76,7 @@ pub fn Reach.ways_to_springs(self) -> List<List<Side>> {
     + right.ways_to_springs().map(way => [Side.right] + way)
 }
 
-// The flow below a fork is exactly the sum of the flows above it, and the taste that's shown there
-// is their tastes weighted by those flows, to within a point.
-pub proof fn forks_add_up(below: Reach, weather: Weather, flavor: Flavor) {
-  claim if below.source is :fork(left, right) {
-    (a, b) = (left.water(weather), right.water(weather))
-    below.water(weather).flow == a.flow + b.flow
-      and below.water(weather).load(flavor) == a.load(flavor) + b.load(flavor)
-      and is_rounding(
-        below.taste(weather).percent(flavor),
-        a.load(flavor) + b.load(flavor),
-        100 * (a.flow + b.flow),
-      )
-  }
-}
-
 // Rain changes how much a spring gives, but never its taste, so home can always be recognized.
-pub proof fn springs_keep_their_taste(stream: Reach, weather: Weather) {
-  claim if stream.source is :spring(spring) { stream.taste(weather) == spring.taste }
+pub proof fn springs_keep_their_taste(stream: Reach, sky: Weather) {
+  claim if stream.source is :spring(spring) { stream.taste(sky) == spring.taste }
 }

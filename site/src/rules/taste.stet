@@ -31,6 +31,9 @@ pub fn blend(peat: Int, chalk: Int, iron: Int, pine: Int) -> Taste {
   spec whole = peat + chalk + iron + pine
   claim is_rounding(result.peat, peat, whole) and is_rounding(result.chalk, chalk, whole)
   claim is_rounding(result.iron, iron, whole) and is_rounding(result.pine, pine, whole)
+  claim every flavor: Flavor {
+    result.percent(flavor) == rounded(peat, chalk, iron, pine, flavor)
+  }
 
   // Rounding the running totals, and not each flavor, keeps the sum at 100.
   total = peat + chalk + iron + pine
@@ -38,6 +41,21 @@ pub fn blend(peat: Int, chalk: Int, iron: Int, pine: Int) -> Taste {
   second = nearest_percent(peat + chalk, total)
   third = nearest_percent(peat + chalk + iron, total)
   Taste { peat: first, chalk: second - first, iron: third - second, pine: 100 - third }
+}
+
+// The percent that's shown for one flavor of a blend.
+pub spec fn rounded(peat: Int, chalk: Int, iron: Int, pine: Int, flavor: Flavor) -> Int {
+  whole = peat + chalk + iron + pine
+  match flavor {
+    :peat => share(peat, whole)
+    :chalk => share(peat + chalk, whole) - share(peat, whole)
+    :iron => share(peat + chalk + iron, whole) - share(peat + chalk, whole)
+    :pine => 100 - share(peat + chalk + iron, whole)
+  }
+}
+
+spec fn share(part: Int, whole: Int) -> Int {
+  if whole > 0 { (200 * part + whole) / (2 * whole) } else { 0 }
 }
 
 // Whether `percent` is less than one point from the exact share that `part` is of `whole`.

@@ -13,9 +13,14 @@ pub table Rain | label: Str   | swell: u8 {
 pub type Weather = dry | rain(Rain, over: Flavor)
 
 // What a stream's dry flow becomes. It swells by as much of the wet land as it drains.
+pub spec fn flow_in(sky: Weather, dry_flow: Int, stream: Taste) -> Int {
+  :rain(rain, land) = sky else return dry_flow
+  dry_flow + dry_flow * rain.swell * stream.percent(land) / 10_000
+}
+
 pub fn Weather.swollen(self, dry_flow: Int, stream: Taste) -> Int {
   require dry_flow > 0
-  claim result >= dry_flow
+  claim result >= dry_flow and result == flow_in(self, dry_flow, stream)
 
   match self {
     :dry => dry_flow

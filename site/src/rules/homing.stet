@@ -1,0 +1,140 @@
+// Which streams may be home. A Quest can only be made here, so no game has an unfair one.
+import ./river { Reach, Side, Spring, flow_of, shown_of }
+import ./taste { Flavor, Taste, likeness }
+import ./weather { Rain, Weather, flow_in }
+
+// By how many points of likeness the current from home has to beat the other.
+pub type Margin = Int where 3 <= it <= 100
+
+// Home's own water has to be at least this percent of the current that carries it. Otherwise the
+// likeness would be a coincidence, and not a trace.
+const faintest_trace = 2
+
+pub type Quest {
+  pub readonly river: Reach,
+  pub readonly way_home: List<Side>,
+  pub readonly home: Spring,
+  pub readonly margin: Margin,
+}
+  claim is_traceable(@river, @way_home, @home, @margin)
+
+// These turns end at `home`, and its trace can be told apart at each fork, in every weather.
+spec fn is_traceable(reach: Reach, turns: [Side], home: Spring, margin: Margin) -> Bool {
+  match reach.source {
+    :spring(spring) => turns.is_empty() and spring == home
+    :fork(left, right) => {
+      turn = turns.first() else return false
+      if turn == :left {
+        is_told_apart(left, right, home, margin) and is_traceable(left, turns[1..], home, margin)
+      } else {
+        is_told_apart(right, left, home, margin) and is_traceable(right, turns[1..], home, margin)
+      }
+    }
+  }
+}
+
+spec fn is_told_apart(homeward: Reach, other: Reach, home: Spring, margin: Margin) -> Bool {
+  every sky: Weather { is_told_apart_in(sky, homeward, other, home, margin) }
+}
+
+spec fn is_told_apart_in(
+  sky: Weather,
+  homeward: Reach,
+  other: Reach,
+  home: Spring,
+  margin: Margin,
+) -> Bool {
+  resemblance(homeward, sky, home.taste) >= resemblance(other, sky, home.taste) + margin
+    and 100 * flow_in(sky, home.dry_flow, home.taste) >= faintest_trace * flow_of(homeward, sky)
+}
+
+// How much of her memory is in the taste that's shown for a reach.
+spec fn resemblance(reach: Reach, sky: Weather, memory: Taste) -> Int {
+  min(shown_of(reach, sky, :peat), memory.peat)
+    + min(shown_of(reach, sky, :chalk), memory.chalk)
+    + min(shown_of(reach, sky, :iron), memory.iron)
+    + min(shown_of(reach, sky, :pine), memory.pine)
+}
+
+// Makes the stream at the end of these turns home, if it can be traced from the sea.
+pub fn choose_home(whole_river: Reach, turns: [Side], margin: Margin) -> Quest? {
+  claim if result is some(quest) { quest.way_home == turns and quest.margin == margin }
+
+  :spring(home) = (try whole_river.follow(turns)).source else return none
+  if not can_trace(whole_river, turns, home, margin) { return none }
+  Quest { river: whole_river, way_home: turns, home, margin }
+}
+
+fn can_trace(reach: Reach, turns: [Side], home: Spring, margin: Margin) -> Bool {
+  claim result == is_traceable(reach, turns, home, margin)
+
+  match reach.source {
+    :spring(spring) => turns.is_empty() and spring == home
+    :fork(left, right) => match turns.first() else return false {
+      :left => stands_out(left, right, home, margin) and can_trace(left, turns[1..], home, margin)
+      :right => stands_out(right, left, home, margin) and can_trace(right, turns[1..], home, margin)
+    }
+  }
+}
+
+fn stands_out(homeward: Reach, other: Reach, home: Spring, margin: Margin) -> Bool {
+  claim result == is_told_apart(homeward, other, home, margin)
+
+  stands_out_in(:dry, homeward, other, home, margin) and Rain.all.all(rain => {
+    Flavor.all.all(land => stands_out_in(:rain(rain, land), homeward, other, home, margin))
+  })
+}
+
+fn stands_out_in(
+  sky: Weather,
+  homeward: Reach,
+  other: Reach,
+  home: Spring,
+  margin: Margin,
+) -> Bool {
+  claim result == is_told_apart_in(sky, homeward, other, home, margin)
+
+  lead = likeness(homeward.taste(sky), home.taste) - likeness(other.taste(sky), home.taste)
+  trace = sky.swollen(home.dry_flow, home.taste)
+  lead >= margin and 100 * trace >= faintest_trace * homeward.water(sky).flow
+}
+
+// The turns that a salmon takes who knows only her memory, and always picks the current that's more
+// like it. `skies` has the weather that she meets at each fork, and it's dry once they run out.
+spec fn by_taste(reach: Reach, memory: Taste, skies: [Weather]) -> [Side] {
+  :fork(left, right) = reach.source else return []
+  sky = skies.first() else :dry
+  later = skies[min(1, skies.size)..]
+  if resemblance(left, sky, memory) > resemblance(right, sky, memory) {
+    [Side.left] + by_taste(left, memory, later)
+  } else {
+    [Side.right] + by_taste(right, memory, later)
+  }
+}
+
+// A player who reads the water correctly is never led astray, however the weather changes.
+pub proof fn taste_leads_home(quest: Quest, skies: [Weather]) {
+  claim by_taste(quest.river, quest.home.taste, skies) == quest.way_home
+
+  follows_the_trace(quest.river, quest.way_home, quest.home, quest.margin, skies)
+}
+
+proof fn follows_the_trace(
+  reach: Reach,
+  turns: [Side],
+  home: Spring,
+  margin: Margin,
+  skies: [Weather],
+) {
+  require is_traceable(reach, turns, home, margin)
+  claim by_taste(reach, home.taste, skies) == turns
+
+  if reach.source is :fork(left, right) {
+    later = skies[min(1, skies.size)..]
+    if turns[0] == :left {
+      follows_the_trace(left, turns[1..], home, margin, later)
+    } else {
+      follows_the_trace(right, turns[1..], home, margin, later)
+    }
+  }
+}
