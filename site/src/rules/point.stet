@@ -6,3 +6,6 @@ pub fn Point.length(self) -> F64 { (@x * @x + @y * @y).sqrt() }
 
 // The point that's this fraction of the way to `other`.
 pub fn Point.toward(self, other: Point, fraction: F64) -> Point { self + (other - self) * fraction }
+
+// This is positive if `other` points to the left of self, when y is up.
+pub fn Point.cross(self, other: Point) -> F64 { @x * other.y - @y * other.x }
