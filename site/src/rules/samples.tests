@@ -1,4 +1,5 @@
 // A river that's small enough to work out by hand.
+import ./homing { Quest }
 import ./point { Point }
 import ./river { Reach, Spring }
 import ./taste { Taste }
@@ -19,4 +20,9 @@ pub fn fork(name: Str, take left: Reach, take right: Reach) -> Reach {
 pub fn small_river() -> Reach {
   upper = fork("Upper Water", stream("Bog Burn", 300, bog), stream("Down Burn", 100, downs))
   fork("River Test", stream("Wood Burn", 600, woods), upper)
+}
+
+// Home is Bog Burn.
+pub fn small_quest() -> Quest {
+  homing.choose_home(small_river(), [:right, :left], 10) else panic("Bog Burn was refused")
 }

@@ -1,0 +1,33 @@
+import ./samples { small_quest }
+
+test "she can't swim past a spring, or back out to sea" {
+  var journey = Journey()
+  expect not journey.drop_back(:dry)
+  expect journey.ascend(small_quest(), :left, :dry)
+  expect not journey.ascend(small_quest(), :left, :dry)
+  expect journey.reach(small_quest()).name == "Wood Burn" and journey.moves.size == 1
+}
+
+test "each fork remembers what she tasted and tried there" {
+  var journey = Journey()
+  journey.taste(:left)
+  expect journey.ascend(small_quest(), :right, :dry)
+  expect not journey.has_tasted(:left) and not journey.has_tried(:right)
+  expect journey.drop_back(:dry)
+  expect journey.has_tasted(:left) and not journey.has_tasted(:right)
+  expect journey.has_tried(:right) and not journey.has_tried(:left)
+}
+
+test "asking twice at one fork is one hint" {
+  var journey = Journey()
+  journey.ask_instinct()
+  journey.ask_instinct()
+  expect journey.ascend(small_quest(), :right, :dry)
+  expect journey.hints() == 1 and not journey.has_asked_here()
+}
+
+test "instinct points on toward home, or back to the first wrong turn" {
+  expect advise([:right], [:right, :left]) == :go(:left)
+  expect advise([:left, :left, :right], [:right, :left]) == :go_back(3)
+  expect advise([:right, :left], [:right, :left]) == :stay
+}
