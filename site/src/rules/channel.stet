@@ -1,5 +1,5 @@
-// The shape of a reach under water, in meters. x runs to her right, and z runs upstream. Every reach
-// takes the same short swim, however long it is on the map.
+// The shape of a reach under water, in meters. x runs to her right, and z runs upstream. Every
+// reach takes the same short swim, however long it is on the map.
 import ./easing { between, ramp }
 import ./river { Reach, Side }
 
@@ -43,7 +43,9 @@ fn width_of(reach: Reach) -> F64 { 2.6 + 0.05 * F64(reach.water(:dry).flow).sqrt
 // Where she holds still, just below the fork or the spring.
 pub fn Channel.pool(self) -> F64 { @start + 33.0 }
 
-pub fn Channel.center(self, z: F64) -> F64 { between(@mouth_x, @head_x, ramp(z - @start, 0.0, 22.0)) }
+pub fn Channel.center(self, z: F64) -> F64 {
+  between(@mouth_x, @head_x, ramp(z - @start, 0.0, 22.0))
+}
 
 // All the water from bank to bank.
 pub fn Channel.banks(self, z: F64) -> Lane {

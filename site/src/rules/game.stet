@@ -16,6 +16,8 @@ pub type Game {
   pub readonly salmon: Swimmer,
   pub readonly place: Place = :at_sea,
   pub readonly seconds: F64 = 0.0,
+  // The turns to the highest reach of her latest swim, which she may have dropped back from.
+  pub readonly route: List<Side> = [],
   seconds_in_current: F64 = 0.0,
   river_number: Int,
 }
@@ -34,7 +36,8 @@ pub fn Game.steer(edit self, steering: Steering) { @salmon.steering = steering }
 
 pub fn Game.ascend(edit self, quest: Quest, side: Side) {
   if @place == :at_fork and @journey.ascend(quest, side, @sky()) {
-    @set_off(passage_into(quest.river, @journey.turns, is_upstream: true))
+    @route = @journey.turns
+    @set_off(passage_into(quest.river, @route, is_upstream: true))
   }
 }
 
@@ -44,8 +47,10 @@ pub fn Game.can_drop_back(self) -> Bool {
 
 pub fn Game.drop_back(edit self, quest: Quest) {
   if not @can_drop_back() { return }
-  passage = passage_into(quest.river, @journey.turns, is_upstream: false)
-  if @journey.drop_back(@sky()) { @set_off(passage) }
+  @route = @journey.turns
+  if @journey.drop_back(@sky()) {
+    @set_off(passage_into(quest.river, @route, is_upstream: false))
+  }
 }
 
 fn Game.set_off(edit self, passage: Passage) {

@@ -1,5 +1,5 @@
-// How her body moves. She swims by herself from one pool to the next, and the player steers her from
-// side to side.
+// How her body moves. She swims by herself from one pool to the next, and the player steers her
+// from side to side.
 import math { pi, tau }
 import ./channel { Channel, Lane }
 import ./easing { approach, between }

@@ -1,0 +1,53 @@
+// The open water, the surface overhead, and the sunlight that comes through it.
+import browser
+import ../brush { Brush }
+import ../color { rgb }
+import ../rules/easing { scatter }
+import ../rules/point { Point }
+import ./camera { Camera, surface }
+
+const sunlight = rgb(226, 250, 232)
+
+// `sun` is 1 on a clear day, and less under cloud.
+pub fn paint_water(brush: Brush, eye: Camera, sun: F64) {
+  fill = brush.pen.create_linear_gradient(0, 0, 0, eye.see(0.0, surface, eye.z + camera.farthest).y)
+  fill.add_color_stop(0, eye.haze.toward(sunlight, 0.5 * sun).css())
+  fill.add_color_stop(1, eye.haze.css())
+  brush.pen.fill_style = fill
+  brush.pen.fill_rect(0, 0, eye.width, eye.height)
+}
+
+// The ripples above one slice of the river, and the dapples that they throw on its bed.
+pub fn paint_ripples(brush: Brush, eye: Camera, z: F64, sun: F64) {
+  spacing = 2.0
+  for i in -6..=6 {
+    key = (eye.x / spacing).floor() + F64(i)
+    phase = eye.time * 1.3 + 40.0 * scatter(z, key)
+    x = (key + scatter(key, z)) * spacing + 0.3 * phase.cos()
+    size = eye.scale(z) * (0.55 + 0.35 * phase.sin())
+    shine = eye.presence(z) * (0.5 + 0.5 * phase.sin()) * (0.08 + 0.2 * sun)
+    brush.oval(eye.see(x, surface, z + scatter(key, -z)), size, 0.07 * size, sunlight.css(shine))
+    brush.oval(eye.see(x, 0.0, z + 0.6), 0.7 * size, 0.07 * size, sunlight.css(0.25 * shine))
+  }
+}
+
+pub fn paint_sunbeams(brush: Brush, eye: Camera, sun: F64) {
+  depth = 0.8 * eye.height
+  for i in 0..7 {
+    key = F64(i)
+    top = eye.width * (0.22 + 0.1 * key + 0.03 * (eye.time * 0.3 + key * 2.0).sin())
+    bottom = top + (top - 0.85 * eye.width) * 0.6
+    half = eye.height * (0.008 + 0.03 * scatter(key, 3.0))
+    fill = brush.pen.create_linear_gradient(0, 0, 0, depth)
+    fill.add_color_stop(0, sunlight.css(sun * (0.1 + 0.07 * (eye.time * 0.7 + key * 4.0).sin())))
+    fill.add_color_stop(1, sunlight.css(0.0))
+    brush.trace([
+      Point { x: top - half },
+      Point { x: top + half },
+      Point { x: bottom + 3.0 * half, y: depth },
+      Point { x: bottom - 3.0 * half, y: depth },
+    ])
+    brush.pen.fill_style = fill
+    brush.pen.fill()
+  }
+}

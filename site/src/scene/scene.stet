@@ -1,0 +1,64 @@
+// Paints the underwater view, from the farthest slice of the river to the nearest.
+import ../brush { Brush }
+import ../color { Color, rgb }
+import ../rules/channel
+import ../rules/easing { approach, ramp }
+import ../rules/game { Game, channel_at }
+import ../rules/homing { Quest }
+import ./camera { Camera }
+import ./light
+import ./riverbed { Slice }
+import ./surroundings { Surroundings }
+
+const sea = rgb(22, 104, 150)
+const fresh_water = rgb(6, 96, 104)
+
+// The parts of the view that lag behind the game, so that nothing in it changes with a jolt.
+pub type Scene { x: F64 = 0.0, haze: Color = sea, sun: F64 = 1.0, time: F64 = 0.0 }
+
+pub fn Scene.new() -> Scene { Scene {} }
+
+pub fn Scene.follow(edit self, quest: Quest, run: Game, seconds: F64) {
+  salmon = run.salmon
+
+  // In a pool the view leans toward the middle, to keep both branches in sight.
+  middle = channel_at(quest.river, run.journey.turns).head_x
+  lean = if salmon.is_in_pool() { (0.5 * (middle - salmon.x)).clamp(-1.3, 1.3) } else { 0.0 }
+  @x = approach(@x, salmon.x + lean, 4.0, seconds)
+
+  stain = color.of_taste(run.journey.reach(quest).taste(run.sky()))
+  haze = sea.toward(fresh_water.toward(stain, 0.16), ramp(salmon.z, -10.0, 20.0))
+  @haze = @haze.toward(haze, approach(0.0, 1.0, 1.5, seconds))
+  @time += seconds
+}
+
+pub fn Scene.paint(self, brush: Brush, width: F64, height: F64, quest: Quest, run: Game) {
+  eye = Camera {
+    x: @x,
+    z: run.salmon.z - camera.behind_her,
+    width,
+    height,
+    haze: @haze,
+    time: @time,
+  }
+
+  around = Surroundings(quest.river, run.route, eye.z)
+  light.paint_water(brush, eye, @sun)
+  var z = (eye.z + camera.farthest).floor()
+  while z > eye.z + camera.nearest {
+    @paint_slice(brush, eye, around, z)
+    z -= 1.0
+  }
+
+  light.paint_sunbeams(brush, eye, @sun)
+}
+
+fn Scene.paint_slice(self, brush: Brush, eye: Camera, around: Surroundings, z: F64) {
+  light.paint_ripples(brush, eye, z, @sun)
+  Slice(around.channels_at(z), z).paint(brush, eye)
+  for near in around.channels {
+    if near.branches is not none and z == near.start + channel.length - 1.0 {
+      riverbed.paint_divider(brush, eye, near.head_x, z)
+    }
+  }
+}
