@@ -13,3 +13,11 @@ test "the blue of the sea turns to the green of the river as she swims in" {
   fresh = tab.color_at(css(".underwater"), 560.0, 50.0)
   expect fresh.g >= fresh.b and fresh.g > fresh.r
 }
+
+test "she's silver at sea" {
+  tab = open_tab("/")
+  tab.set_frame_rate(2)
+  wait(2s)
+  flank = tab.color_at(css(".underwater"), 650.0, 445.0)
+  expect flank.r > 170 and flank.g > 190 and flank.b > 200
+}

@@ -8,6 +8,7 @@ import ../rules/homing { Quest }
 import ./camera { Camera }
 import ./light
 import ./riverbed { Slice }
+import ./salmon { Pose }
 import ./surroundings { Surroundings }
 
 const sea = rgb(22, 104, 150)
@@ -19,15 +20,15 @@ pub type Scene { x: F64 = 0.0, haze: Color = sea, sun: F64 = 1.0, time: F64 = 0.
 pub fn Scene.new() -> Scene { Scene {} }
 
 pub fn Scene.follow(edit self, quest: Quest, run: Game, seconds: F64) {
-  salmon = run.salmon
+  her = run.salmon
 
   // In a pool the view leans toward the middle, to keep both branches in sight.
   middle = channel_at(quest.river, run.journey.turns).head_x
-  lean = if salmon.is_in_pool() { (0.5 * (middle - salmon.x)).clamp(-1.3, 1.3) } else { 0.0 }
-  @x = approach(@x, salmon.x + lean, 4.0, seconds)
+  lean = if her.is_in_pool() { (0.5 * (middle - her.x)).clamp(-1.3, 1.3) } else { 0.0 }
+  @x = approach(@x, her.x + lean, 4.0, seconds)
 
   stain = color.of_taste(run.journey.reach(quest).taste(run.sky()))
-  haze = sea.toward(fresh_water.toward(stain, 0.16), ramp(salmon.z, -10.0, 20.0))
+  haze = sea.toward(fresh_water.toward(stain, 0.16), ramp(her.z, -10.0, 20.0))
   @haze = @haze.toward(haze, approach(0.0, 1.0, 1.5, seconds))
   @time += seconds
 }
@@ -50,7 +51,16 @@ pub fn Scene.paint(self, brush: Brush, width: F64, height: F64, quest: Quest, ru
     z -= 1.0
   }
 
+  @pose(quest, run).paint(brush, eye)
   light.paint_sunbeams(brush, eye, @sun)
+}
+
+// She reddens as she climbs, whether or not she's going the right way.
+fn Scene.pose(self, quest: Quest, run: Game) -> Pose {
+  her = run.salmon
+  ripeness = ramp(her.z, 0.0, F64(quest.way_home.size) * channel.length)
+  y = 1.35 + 0.04 * (1.3 * @time).sin()
+  Pose { x: her.x, y, z: her.z, heading: her.heading, tail_beat: her.tail_beat, ripeness }
 }
 
 fn Scene.paint_slice(self, brush: Brush, eye: Camera, around: Surroundings, z: F64) {
