@@ -14,6 +14,9 @@ import ./surroundings { Surroundings }
 const sea = rgb(22, 104, 150)
 const fresh_water = rgb(6, 96, 104)
 
+// In meters a second.
+const current_speed = 1.6
+
 // The parts of the view that lag behind the game, so that nothing in it changes with a jolt.
 pub type Scene { x: F64 = 0.0, haze: Color = sea, sun: F64 = 1.0, time: F64 = 0.0 }
 
@@ -43,7 +46,7 @@ pub fn Scene.paint(self, brush: Brush, width: F64, height: F64, quest: Quest, ru
     time: @time,
   }
 
-  around = Surroundings(quest.river, run.route, eye.z)
+  around = Surroundings(quest.river, run.route, eye.z, run.sky())
   light.paint_water(brush, eye, @sun)
   var z = (eye.z + camera.farthest).floor()
   while z > eye.z + camera.nearest {
@@ -71,4 +74,8 @@ fn Scene.paint_slice(self, brush: Brush, eye: Camera, around: Surroundings, z: F
       riverbed.paint_divider(brush, eye, near.head_x, z)
     }
   }
+
+  carried = current_speed * @time
+  row = z + carried.floor()
+  for current in around.currents { current.paint_row(brush, eye, row, row - carried) }
 }

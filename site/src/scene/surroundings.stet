@@ -2,15 +2,35 @@
 import ../rules/channel { Channel }
 import ../rules/game { channel_at }
 import ../rules/river { Reach, Side }
+import ../rules/weather { Weather }
+import ./current { Current }
 
-pub data Surroundings { channels: List<Channel> }
+pub data Surroundings { channels: List<Channel>, currents: List<Current> }
 
-// She can't see as far as a reach is long, so the reach at `z` and its two branches are enough.
-pub fn Surroundings.new(whole_river: Reach, route: [Side], z: F64) -> Surroundings {
+// She can't see as far as a reach is long, so the reach at `z` and its two branches are enough,
+// with the currents that run into them.
+pub fn Surroundings.new(whole_river: Reach, route: [Side], z: F64, sky: Weather) -> Surroundings {
   turns = route[..(z / channel.length).floor().to_int_clamped(0, route.size)]
   Surroundings {
     channels: ways_from(whole_river, turns, 1).map(way => channel_at(whole_river, way)),
+    currents: ways_from(whole_river, turns, 2)
+      .filter_map(way => current_from(whole_river, way, sky)),
   }
+}
+
+fn current_from(whole_river: Reach, turns: [Side], sky: Weather) -> Current? {
+  water = (try whole_river.follow(turns)).water(sky)
+  alone = Current {
+    taste: water.taste(),
+    share: 1.0,
+    source: channel_at(whole_river, turns),
+    joins: none,
+  }
+
+  side = turns.last() else return alone
+  below = turns[..turns.size - 1]
+  share = F64(water.flow) / F64((try whole_river.follow(below)).water(sky).flow)
+  Current { ..alone, share, joins: (channel_at(whole_river, below), side) }
 }
 
 // These turns, and each way to go on from them through up to `forks` more forks.
