@@ -41,9 +41,32 @@ pub fn Basin.divide(self, right_share: F64, along: F64) -> (Basin, Basin) {
   (left, right)
 }
 
+// Gives up the land that's downstream of the outlet, so that no branch turns back toward the sea.
+pub fn Basin.upstream_part(self, upstream: Point) -> Basin {
+  var rim = List<Point>()
+  for i, corner in @rim {
+    height = (corner - @outlet).dot(upstream)
+    if i > 0 {
+      before = (@rim[i - 1] - @outlet).dot(upstream)
+      if before * height < 0.0 {
+        rim.push(@rim[i - 1].toward(corner, before / (before - height)))
+      }
+    }
+
+    if height >= 0.0 { rim.push(corner) }
+  }
+
+  Basin { outlet: @outlet, rim }
+}
+
 test "the parts of a basin have the areas that were asked for" {
   whole = Basin(10.0)
   (left, right) = whole.divide(0.25, 0.3)
   expect right.area().is_near(whole.area() * 0.25, 1e-9)
   expect left.area().is_near(whole.area() * 0.75, 1e-9)
+}
+
+test "a fork at the center leaves each branch a quarter" {
+  (left, _) = Basin(10.0).divide(0.5, 0.5)
+  expect left.upstream_part(Point { y: 1.0 }).area().is_near(Basin(10.0).area() / 4.0, 1e-6)
 }

@@ -3,6 +3,7 @@ pub data Point { x: F64 = 0.0, y: F64 = 0.0 }
 pub Point is vector
 
 pub fn Point.length(self) -> F64 { (@x * @x + @y * @y).sqrt() }
+pub fn Point.dot(self, other: Point) -> F64 { @x * other.x + @y * other.y }
 
 // The point that's this fraction of the way to `other`.
 pub fn Point.toward(self, other: Point, fraction: F64) -> Point { self + (other - self) * fraction }

@@ -54,26 +54,27 @@ type Ground { lands: List<Land>, radius: F64, rng: Rng, used_names: Set<Text> = 
 
 // The larger branch at each fork keeps the name, and the smaller is given a new one.
 fn Ground.grow(edit self, area: Basin, springs: Int, inherited: Text?) -> Reach {
-  lean = 0.25 + 0.5 * @rng.float()
+  lean = 0.15 + 0.7 * @rng.float()
   on_right = (lean * F64(springs)).round().to_int_clamped(1, max(1, springs - 1))
-  along = (if springs == 1 { 0.75 } else { 0.26 }) + 0.12 * @rng.float()
-  (left_area, right_area) = area.divide(lean, along)
+  right_share = if springs == 1 { 0.5 } else { F64(on_right) / F64(springs) }
+  along = (0.6 + 0.3 * @rng.float()) / F64(springs).pow(0.55)
+  (left_area, right_area) = area.divide(right_share, along)
   head = left_area.outlet
   name = inherited else names.for_tributary(@land_at(head), springs, edit @used_names, edit @rng)
   if springs == 1 {
-    spring = Spring { dry_flow: @runoff(area), taste: @taste_at(head) }
+    spring = Spring { dry_flow: @rng.between(180, 700), taste: @taste_at(head) }
     return Reach { name, mouth: area.outlet, head, source: :spring(spring) }
   }
 
-  on_left = springs - on_right
-  left = @grow(left_area, on_left, if on_left >= on_right { name } else { none })
-  right = @grow(right_area, on_right, if on_left < on_right { name } else { none })
+  (on_left, upstream) = (springs - on_right, head - area.outlet)
+  left =
+    @grow(left_area.upstream_part(upstream), on_left, if on_left >= on_right { name } else { none })
+  right = @grow(
+    right_area.upstream_part(upstream),
+    on_right,
+    if on_left < on_right { name } else { none },
+  )
   Reach { name, mouth: area.outlet, head, source: :fork(left, right) }
-}
-
-// Each square kilometer gives from 15 to 30 liters a second.
-fn Ground.runoff(edit self, area: Basin) -> Int {
-  (area.area() * (15.0 + 15.0 * @rng.float())).to_int_clamped(20, 100_000)
 }
 
 fn Ground.land_at(self, place: Point) -> Flavor {

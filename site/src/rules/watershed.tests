@@ -25,7 +25,9 @@ fn straddles(a: Reach, b: Reach) -> Bool {
   along.cross(b.mouth - a.mouth) * along.cross(b.head - a.mouth) < -1e-9
 }
 
-test "on the map, branches leave on their own sides and never cross" (number: RiverNumber) {
+test "on the map, branches go on upstream, on their own sides, and never cross" (
+  number: RiverNumber,
+) {
   reaches = reaches_of(Watershed(number, :long).quest.river)
   for reach in reaches {
     expect not reaches.any(other => straddles(reach, other) and straddles(other, reach))
@@ -33,6 +35,7 @@ test "on the map, branches leave on their own sides and never cross" (number: Ri
     along = reach.head - reach.mouth
     expect left.mouth == reach.head and right.mouth == reach.head
     expect along.cross(left.head - left.mouth) > 0.0 > along.cross(right.head - right.mouth)
+    expect along.dot(left.head - left.mouth) > 0.0 and along.dot(right.head - right.mouth) > 0.0
   }
 }
 
