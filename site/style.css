@@ -1,5 +1,65 @@
 @import "stet/look";
 
-@palette { color: #ff8f70 }
+@palette { color: #ff8f70; gray: cool }
 
-.underwater { position: fixed; inset: 0; z-index: -1; width: 100%; height: 100% }
+:root {
+  --font-size: 15px;
+  --font-heading: "Iowan Old Style", "Palatino Linotype", Palatino, Georgia, serif;
+}
+
+main { min-height: 100dvh; isolation: isolate; background: #06222e }
+h1, h2 { margin: 0; font-family: var(--font-heading); font-weight: 400 }
+p { margin: 0 }
+button:not(.primary) { border-color: #fff3; background: #ffffff12 }
+button:not(.primary):enabled:hover { background: #ffffff29 }
+
+.underwater { position: fixed; inset: 0; z-index: -1; width: 100%; height: 100%; touch-action: none }
+
+/* The panels that float over the water. */
+.panel {
+  display: grid;
+  gap: 0.65rem;
+  padding: 0.8rem 1rem;
+  border: 1px solid #ffffff1f;
+  border-radius: 14px;
+  background: #041a24d1;
+  pointer-events: auto;
+  animation: surface 0.5s ease-out;
+  transition: border-color 0.3s, box-shadow 0.3s;
+}
+.panel h2 { font-size: 1.3em }
+.panel > header, .panel > footer { display: flex; flex-wrap: wrap; align-items: center; gap: 0 0.5rem }
+.flow-rate { margin-inline-start: auto; color: #a9c6cf; font-size: 0.87em; font-variant-numeric: tabular-nums }
+
+@keyframes surface { from { opacity: 0 } }
+
+.swimming {
+  position: fixed;
+  inset: 0;
+  display: grid;
+  grid-template:
+    "memory prompt sky" auto
+    ". . ." 1fr
+    "left mingled right" auto / minmax(0, 25rem) minmax(15rem, 1fr) minmax(0, 25rem);
+  gap: 1rem;
+  padding: 1.2rem;
+  pointer-events: none;
+  user-select: none;
+}
+.memory { grid-area: memory; place-self: start }
+.prompt {
+  grid-area: prompt;
+  place-self: start center;
+  padding: 0.5rem 1.1rem;
+  border-radius: 14px;
+  background: #041a24b8;
+  font: italic 1.3em/1.35 var(--font-heading);
+  text-align: center;
+  text-wrap: balance;
+}
+.current.left { grid-area: left }
+.current.right { grid-area: right }
+.current.here { border-color: #ffb59e; box-shadow: 0 0 1.5rem #ff8f7040 }
+.likeness { font-weight: 600 }
+.mingled { grid-area: mingled; place-self: end center; width: min(100%, 23rem) }
+.mingled button { flex: 1 }

@@ -96,6 +96,6 @@ fn Swimmer.wanted_sideways(self) -> F64 {
 // At rest she noses into the current at a slant, on whichever side she last turned to.
 fn Swimmer.wanted_heading(self) -> F64 {
   if @forward < -1.5 { return @sideways.atan2(@forward) }
-  slant = if @is_in_pool() { (1.3).copysign(@heading.sin()) } else { 0.0 }
+  slant = if @is_in_pool() { (2.6).copysign(@heading.sin()) } else { 0.0 }
   (@sideways + slant).atan2(@forward + 2.0)
 }

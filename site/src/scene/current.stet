@@ -30,10 +30,11 @@ pub fn Current.paint_row(self, brush: Brush, eye: Camera, row: F64, z: F64) {
 
     // The last ribbon fades in as the flow rises, so that it doesn't appear all at once.
     showing = opacity * ramp(count - nth, 0.3, 0.7)
-    (head, scale) = (@spine(ribbon, eye, z), eye.scale(z))
-    if i % 4 == 0 { brush.glow(head, 1.3 * scale, tint, 0.17 * showing) }
-    brush.shape(@outline(ribbon, eye), tint.css(0.42 * showing))
-    brush.oval(head, 0.028 * scale, 0.028 * scale, tint.css(showing))
+    if i % 4 == 0 {
+      brush.glow(@spine(ribbon, eye, z), 1.3 * eye.scale(z), tint, 0.15 * showing)
+    }
+
+    brush.shape(@outline(ribbon, eye), tint.css(0.55 * showing))
   }
 }
 

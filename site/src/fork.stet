@@ -1,0 +1,48 @@
+// What she knows of the two currents at a fork.
+import icons { Icon }
+import ./blends { Comparison }
+import ./play
+import ./rules/channel
+import ./rules/river { Reach, Side }
+import ./rules/taste { likeness }
+
+pub view CurrentCard(side: Side, branch: Reach) {
+  live water = branch.water(play.sky)
+  live is_tasted = play.journey.has_tasted(side)
+  live memory = play.world.quest.home.taste
+
+  <section
+    class="panel current {side.name}"
+    class.here={play.current == side}
+    aria-label="The {side.name} current"
+  >
+    <header>
+      <h2>{branch.name}</h2>
+      if play.journey.has_tried(side) { <span class="badge">"Tried"</span> }
+      <span class="flow-rate">"{@water.flow.with_commas()} L/s"</span>
+    </header>
+    <Comparison sample={if @is_tasted { @water.taste() } else { none }} memory={@memory}/>
+    <footer>
+      if not @is_tasted {
+        <button
+          aria-label="Taste {side.name}"
+          on.click={play.steer(:toward(0.45 * channel.sign(side)))}
+        >
+          <Icon name={icons.droplet}/>
+          if play.current == side { "Tasting…" } else { "Taste" }
+        </button>
+      } else if play.world.level == :small {
+        // On the larger rivers, judging this is the game.
+        <p class="likeness">"{likeness(@water.taste(), @memory)}% like home"</p>
+      }
+      <button
+        class="end"
+        class.primary={play.current == side}
+        aria-label="Swim up {side.name}"
+        on.click={play.ascend(side)}
+      >
+        <Icon name={icons.arrow_up}/>"Swim up"
+      </button>
+    </footer>
+  </section>
+}

@@ -1,0 +1,35 @@
+// The words that tell the player where she is, and what to do next.
+import ./rules/game { Place }
+import ./rules/homing { Quest }
+import ./rules/journey { Journey }
+import ./rules/river { Reach }
+import ./rules/weather { Weather }
+
+pub fn prompt(place: Place, trip: Journey, quest: Quest) -> Text {
+  name = trip.reach(quest).name
+  match place {
+    :at_sea => ""
+    :under_way => match trip.moves.last()?.is_upstream {
+      none => "The salt thins. She has found the mouth of the {name}."
+      some(true) => "She swims on up the {name}."
+      some(false) => "She lets the river carry her back."
+    }
+    :at_fork => at_fork(trip.has_tasted(:left), trip.has_tasted(:right))
+    :at_wrong_spring => "The {name} ends here, and it isn't home."
+    :at_home => "The {name}. This is the water. She is home."
+  }
+}
+
+table at_fork(has_tasted_left: Bool, has_tasted_right: Bool) -> Str {
+  false | false => "Two waters meet. Drift left and right to taste them."
+  true  | false => "Now drift across to the right."
+  false | true  => "Now drift across to the left."
+  true  | true  => "Which fills more of home's outlines? Swim up that one."
+}
+
+// A reach's flow, with the sum that it comes from.
+pub fn flow(reach: Reach, sky: Weather) -> Text {
+  total = "{reach.water(sky).flow.with_commas()} L/s"
+  :fork(left, right) = reach.source else return total
+  "{left.water(sky).flow.with_commas()} + {right.water(sky).flow.with_commas()} = {total}"
+}

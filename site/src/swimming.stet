@@ -1,0 +1,40 @@
+// What's laid over the water while she swims.
+import icons { Icon }
+import ./blends { Blend, Strip }
+import ./fork { CurrentCard }
+import ./narration
+import ./play
+
+pub view Swimming() {
+  live reach = play.journey.reach(play.world.quest)
+
+  <div class="swimming">
+    <section class="panel memory">
+      <h2>"Home"</h2>
+      <Blend taste={play.world.quest.home.taste}/>
+    </section>
+    <p class="prompt" role="status">
+      {narration.prompt(play.place, play.journey, play.world.quest)}
+    </p>
+    if play.place == :at_fork and @reach.source is :fork(left, right) {
+      <CurrentCard side={:left} branch={left}/>
+      <CurrentCard side={:right} branch={right}/>
+    }
+    <section class="panel mingled" aria-label="The mingled water">
+      <header>
+        <h2>{@reach.name}</h2>
+        <span class="flow-rate">{narration.flow(@reach, play.sky)}</span>
+      </header>
+      <Strip taste={@reach.taste(play.sky)}/>
+      <footer>
+        <button
+          class.primary={play.place == :at_wrong_spring}
+          disabled={not play.run.can_drop_back()}
+          on.click={play.drop_back()}
+        >
+          <Icon name={icons.arrow_down}/>"Drop back"
+        </button>
+      </footer>
+    </section>
+  </div>
+}
