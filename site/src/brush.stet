@@ -11,9 +11,11 @@ pub fn Brush.trace(self, points: [Point]) {
   for point in points { @pen.line_to(point.x, point.y) }
 }
 
-pub fn Brush.shape(self, points: [Point], paint: Str) {
+// Changing color costs the browser more than a small shape does, so shapes use the last one loaded.
+pub fn Brush.load(self, paint: Str) { @pen.fill_style = paint }
+
+pub fn Brush.shape(self, points: [Point]) {
   @trace(points)
-  @pen.fill_style = paint
   @pen.fill()
 }
 
@@ -26,10 +28,9 @@ pub fn Brush.line(self, points: [Point], width: F64, paint: Str) {
   @pen.stroke()
 }
 
-pub fn Brush.oval(self, center: Point, across: F64, down: F64, paint: Str, tilt: F64 = 0.0) {
+pub fn Brush.oval(self, center: Point, across: F64, down: F64) {
   @pen.begin_path()
-  @pen.ellipse(center.x, center.y, across, down, tilt, 0, tau)
-  @pen.fill_style = paint
+  @pen.ellipse(center.x, center.y, across, down, 0, 0, tau)
   @pen.fill()
 }
 

@@ -30,11 +30,13 @@ pub fn Current.paint_row(self, brush: Brush, eye: Camera, row: F64, z: F64) {
 
     // The last ribbon fades in as the flow rises, so that it doesn't appear all at once.
     showing = opacity * ramp(count - nth, 0.3, 0.7)
-    if i % 4 == 0 {
-      brush.glow(@spine(ribbon, eye, z), 1.3 * eye.scale(z), tint, 0.15 * showing)
+    haze = 0.24 * showing * ramp(z - eye.z, 7.0, 11.0)
+    if i == 0 and haze > 0.0 {
+      brush.glow(@spine(ribbon, eye, z), 1.5 * eye.scale(z), tint, haze)
     }
 
-    brush.shape(@outline(ribbon, eye), tint.css(0.55 * showing))
+    brush.load(tint.css(0.55 * showing))
+    brush.shape(@outline(ribbon, eye))
   }
 }
 
@@ -87,7 +89,7 @@ fn Current.outline(self, ribbon: Ribbon, eye: Camera) -> List<Point> {
   var one_edge: List<Point> = [spine[0]], other_edge = List<Point>()
   for i in 1..steps {
     along = spine[i + 1] - spine[i - 1]
-    half_width = 0.034 * eye.scale(ribbon.z) * (pi * (F64(i) / F64(steps)).sqrt()).sin()
+    half_width = 0.023 * eye.scale(ribbon.z) * (pi * (F64(i) / F64(steps)).sqrt()).sin()
     aside = Point { x: -along.y, y: along.x } * (half_width / max(along.length(), 0.001))
     one_edge.push(spine[i] + aside)
     other_edge.push(spine[i] - aside)

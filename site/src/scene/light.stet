@@ -20,14 +20,18 @@ pub fn paint_water(brush: Brush, eye: Camera, sun: F64) {
 // The ripples above one slice of the river, and the dapples that they throw on its bed.
 pub fn paint_ripples(brush: Brush, eye: Camera, z: F64, sun: F64) {
   spacing = 2.0
-  for i in -6..=6 {
-    key = (eye.x / spacing).floor() + F64(i)
-    phase = eye.time * 1.3 + 40.0 * scatter(z, key)
-    x = (key + scatter(key, z)) * spacing + 0.3 * phase.cos()
-    size = eye.scale(z) * (0.55 + 0.35 * phase.sin())
-    shine = eye.presence(z) * (0.5 + 0.5 * phase.sin()) * (0.08 + 0.2 * sun)
-    brush.oval(eye.see(x, surface, z + scatter(key, -z)), size, 0.07 * size, sunlight.css(shine))
-    brush.oval(eye.see(x, 0.0, z + 0.6), 0.7 * size, 0.07 * size, sunlight.css(0.25 * shine))
+  in_view = (eye.width / 2.0 / eye.scale(z) / spacing).to_int_clamped(0, 4) + 1
+  for (height, brightness) in [(surface, 1.0), (0.0, 0.25)] {
+    brush.load(sunlight.css(brightness * eye.presence(z) * (0.06 + 0.14 * sun)))
+    for i in -in_view..=in_view {
+      key = (eye.x / spacing).floor() + F64(i)
+      phase = eye.time * 1.1 + 40.0 * scatter(z, key)
+      x = (key + scatter(key, z)) * spacing + 0.3 * phase.cos()
+      size = eye.scale(z) * (0.25 + 0.6 * phase.sin())
+      if size > 0.0 {
+        brush.oval(eye.see(x, height, z + scatter(key, -z)), size, 0.07 * size)
+      }
+    }
   }
 }
 

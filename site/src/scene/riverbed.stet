@@ -1,12 +1,11 @@
 // The bed and the banks. They're drawn as slices across the river, like the flats on a stage.
-import browser
-import math { tau }
 import ../brush { Brush }
 import ../color { Color, rgb }
 import ../rules/channel { Channel, Lane }
 import ../rules/easing { between, ramp, scatter }
 import ../rules/point { Point }
 import ./camera { Camera, surface }
+import ./stone { Stone, sandstone, slate }
 
 pub data Slice { z: F64, lanes: List<Lane> }
 
@@ -55,23 +54,24 @@ fn Slice.paint_ground(self, brush: Brush, eye: Camera) {
   // Nearer slices cover everything below this.
   foot = min(eye.height, eye.see(0.0, -0.3, @z - 1.5).y)
   outline.extend([Point { x: eye.width + 99.0, y: foot }, Point { x: -99.0, y: foot }])
-  (top, bed) = (eye.see(0.0, surface, @z).y, eye.see(0.0, 0.0, @z).y)
-  shade = 0.85 + 0.3 * scatter(@z, 1.0)
-  fill = brush.pen.create_linear_gradient(0, top, 0, bed)
-  fill.add_color_stop(0, eye.misted(rgb(26, 66, 58) * shade, @z).css())
-  fill.add_color_stop(0.7, eye.misted(rgb(8, 28, 36) * shade, @z).css())
-  fill.add_color_stop(1, eye.misted(rgb(26, 46, 48), @z).css())
-  brush.trace(outline)
-  brush.pen.fill_style = fill
-  brush.pen.fill()
+  brush.load(eye.misted(rgb(16, 42, 46) * (0.88 + 0.24 * scatter(@z, 1.0)), @z).css())
+  brush.shape(outline)
 }
 
 fn Slice.paint_gravel(self, brush: Brush, eye: Camera, lane: Lane) {
-  for i in 0..(3.0 * (lane.right - lane.left)).to_int_clamped(0, 70) {
-    key = F64(i) + lane.left
-    x = between(lane.left, lane.right, scatter(@z, key))
-    radius = 0.07 + 0.25 * scatter(key, @z).powi(4)
-    paint_stone(brush, eye, x, @ground(x), @z - 0.9 * scatter(key, x), radius)
+  for (offset, tint) in [(0.0, slate), (100.0, sandstone)] {
+    gravel = List.filled_by((1.4 * (lane.right - lane.left)).to_int_clamped(0, 35), nth => {
+      key = offset + F64(nth) + lane.left
+      x = between(lane.left, lane.right, scatter(@z, key))
+      Stone {
+        x,
+        y: 0.05,
+        z: @z - 0.8 * scatter(key, x),
+        radius: 0.06 + 0.25 * scatter(key, @z).powi(4),
+      }
+    })
+
+    stone.paint_all(brush, eye, gravel, tint)
   }
 }
 
@@ -80,7 +80,7 @@ fn Slice.paint_edge(self, brush: Brush, eye: Camera, edge: F64, outward: F64) {
   for up_the_bank in [1.5, 0.7, 0.0] {
     x = edge + outward * (up_the_bank + 0.5 * scatter(@z, outward + up_the_bank))
     radius = 0.25 + 0.6 * scatter(x, @z).powi(2)
-    paint_stone(brush, eye, x, min(@ground(x), surface - radius), @z, radius)
+    Stone { x, y: min(@ground(x), surface - radius), z: @z, radius }.paint(brush, eye)
   }
 
   if scatter(@z, 5.0 * outward) < 0.45 {
@@ -89,24 +89,10 @@ fn Slice.paint_edge(self, brush: Brush, eye: Camera, edge: F64, outward: F64) {
   }
 }
 
-pub fn paint_stone(brush: Brush, eye: Camera, x: F64, y: F64, z: F64, radius: F64) {
-  (center, size) = (eye.see(x, y, z), radius * eye.scale(z))
-  if size < 3.0 or center.x < -size or center.x > eye.width + size { return }
-  stone = rgb(48, 70, 78).toward(rgb(112, 104, 80), scatter(x, z)) * (1.0 - 0.4 * min(radius, 0.9))
-  corners = 8
-  outline = List.filled_by(corners, i => {
-    angle = tau * (F64(i) + 0.7 * scatter(x, F64(i))) / F64(corners)
-    Point { x: angle.cos(), y: 0.7 * angle.sin() } * size * (0.9 + 0.25 * scatter(F64(i), x + y))
-  })
-
-  brush.shape(outline.map(corner => center + corner), eye.misted(stone * 0.5, z).css())
-  lit = center + Point { x: 0.05, y: -0.19 } * size
-  top = outline.map(corner => lit + Point { x: 0.84 * corner.x, y: 0.68 * corner.y })
-  brush.shape(top, eye.misted(stone, z).css())
-}
-
 // A tuft of blades, which sway in the current.
 pub fn paint_weed(brush: Brush, eye: Camera, x: F64, z: F64, height: F64) {
+  green = rgb(16, 70, 54).toward(rgb(62, 116, 62), scatter(x, z))
+  brush.load(eye.misted(green, z).css(ramp(z - eye.z, 1.5, 3.5)))
   for blade in 0..4 {
     key = F64(blade) + x
     (tall, lean) = (height * (0.55 + 0.45 * scatter(key, z)), 0.8 * (scatter(z, key) - 0.5))
@@ -117,8 +103,7 @@ pub fn paint_weed(brush: Brush, eye: Camera, x: F64, z: F64, height: F64) {
       eye.see(x + sway + half_width.copysign(F64(i - 10)), up * tall, z)
     })
 
-    green = rgb(16, 70, 54).toward(rgb(62, 116, 62), scatter(key, key))
-    brush.shape(outline, eye.misted(green, z).css(ramp(z - eye.z, 1.5, 3.5)))
+    brush.shape(outline)
   }
 }
 
@@ -127,6 +112,6 @@ pub fn paint_divider(brush: Brush, eye: Camera, x: F64, z: F64) {
   for i in reverse 0..14 {
     up = 0.3 * F64(i)
     across = (0.9 - 0.13 * up) * (2.4 * F64(i) + z).sin()
-    paint_stone(brush, eye, x + across, up, z, 0.5 + 0.4 * scatter(up, z))
+    Stone { x: x + across, y: up, z, radius: 0.5 + 0.4 * scatter(up, z) }.paint(brush, eye)
   }
 }

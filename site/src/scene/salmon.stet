@@ -5,10 +5,14 @@ import ../brush { Brush }
 import ../color { Color, rgb }
 import ../rules/easing { between, ramp, scatter }
 import ./camera { Camera }
+import ../rules/point { Point }
 
 const body_length = 1.9
-const rings = 26
+const rings = 18
 const staves = 18
+
+// Patches of skin overlap a little, or hairline gaps would show between them.
+const overlap = 1.3
 
 // `ripeness` goes from 0, for the silver of the sea, to 1, for the red in which she spawns.
 pub data Pose { x: F64, y: F64, z: F64, heading: F64, tail_beat: F64, ripeness: F64 }
@@ -24,21 +28,26 @@ data Facet { corners: List<Spot>, tint: Color, lifted: F64 = 0.0 }
 pub fn Pose.paint(self, brush: Brush, eye: Camera) {
   scale = eye.scale(@z)
   shadow = scale * (0.3 + 0.6 * @heading.sin().abs())
-  brush.oval(eye.see(@x, 0.0, @z), shadow, 0.13 * scale, "rgba(0,10,16,0.2)")
+  brush.load("rgba(0,10,16,0.2)")
+  brush.oval(eye.see(@x, 0.0, @z), shadow, 0.13 * scale)
 
-  var facets = @skin() + @fins() + markings()
-  facets.sort_by(facet => facet.lifted - @depth(facet))
-  for facet in facets {
-    outline = facet.corners.map(corner => {
-      (x, z) = @place(corner)
-      eye.see(x, @y + corner.up, z)
-    })
-
-    // The outline covers the hairline gaps between facets.
-    paint = facet.tint.toward(eye.haze, 0.1).css()
-    brush.line(outline, 1.0, paint)
-    brush.shape(outline, paint)
+  facets = @skin().filter(facet => is_facing(@outline(facet, eye))) + @fins() + markings()
+  for (_, facet) in facets.map(one => (one.lifted - @depth(one), one)).sorted_by(pair => pair.0) {
+    brush.load(facet.tint.toward(eye.haze, 0.1).css())
+    brush.shape(@outline(facet, eye))
   }
+}
+
+fn Pose.outline(self, facet: Facet, eye: Camera) -> List<Point> {
+  facet.corners.map(corner => {
+    (x, z) = @place(corner)
+    eye.see(x, @y + corner.up, z)
+  })
+}
+
+// A patch of skin on her far side has its corners the other way round.
+fn is_facing(corners: [Point]) -> Bool {
+  (corners[2] - corners[0]).cross(corners[3] - corners[1]) < 0.0
 }
 
 // Where a spot is in the river. A wave runs down her body, and grows toward the tail.
@@ -67,9 +76,9 @@ fn Pose.skin(self) -> List<Facet> {
     Facet {
       corners: [
         on_skin(along, angle),
-        on_skin(along + long, angle),
-        on_skin(along + long, angle + round),
-        on_skin(along, angle + round),
+        on_skin(along + overlap * long, angle),
+        on_skin(along + overlap * long, angle + overlap * round),
+        on_skin(along, angle + overlap * round),
       ],
       tint: @skin_color(along, (angle + round / 2.0).cos()),
     }
