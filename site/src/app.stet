@@ -1,9 +1,10 @@
+import ./controls
 import ./play
 import ./swimming { Swimming }
 import ./underwater { Underwater }
 
 view Page() {
-  <main class="dark">
+  <main class="dark" on.keydown={controls.press_key(event)} on.keyup={controls.release_key(event)}>
     <Underwater/>
     if play.place == :at_sea {
       <button class="primary" on.click={play.start()}>"Swim in from the sea"</button>

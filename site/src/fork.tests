@@ -4,6 +4,7 @@ import ./steps { at_first_fork, prompt, swim }
 with test_tabs
 
 test "a fork shows two flows that add up, and the taste that they mix to" {
+  set_time_limit(2m)
   tab = at_first_fork()
   expect tab.texts(css(".memory li")) == ["Peat 4%", "Chalk 6%", "Iron 5%", "Pine 85%"]
   expect tab.texts(css(".current h2")) == ["River Brora", "Forge Brook"]
@@ -13,6 +14,7 @@ test "a fork shows two flows that add up, and the taste that they mix to" {
 }
 
 test "a current is unknown until she has drifted into it" {
+  set_time_limit(2m)
   tab = at_first_fork()
   expect tab.texts(css(".current b")).all(text => text == "?")
   tab.click("Taste left")
@@ -26,6 +28,7 @@ test "a current is unknown until she has drifted into it" {
 }
 
 test "the bars are as long as the sample, the memory, and what those share" {
+  set_time_limit(2m)
   tab = at_first_fork()
   tab.click("Taste left")
   wait(2s)
@@ -37,6 +40,7 @@ test "the bars are as long as the sample, the memory, and what those share" {
 }
 
 test "she can drop back from a wrong spring, and the fork remembers it" {
+  set_time_limit(2m)
   tab = at_first_fork()
   swim(tab, ["Swim up right", "Swim up right"])
   expect prompt(tab) == "The Kite Burn ends here, and it isn't home."

@@ -1,6 +1,7 @@
 // The canvas that fills the window, and the loop that keeps the game and its picture moving.
 import browser
 import ./brush { Brush }
+import ./controls
 import ./play
 import ./scene/scene { Scene }
 
@@ -12,6 +13,10 @@ pub view Underwater() {
     class="underwater"
     role="img"
     aria-label="The river, under water"
+    on.pointerdown={controls.press_pointer(event)}
+    on.pointermove={controls.move_pointer(event)}
+    on.pointerup={controls.release_pointer()}
+    on.pointercancel={controls.release_pointer()}
     on.mount={await animate(element)}
   ></canvas>
 }

@@ -32,7 +32,9 @@ pub fn Game.start(edit self) {
   if @place == :at_sea { @place = :under_way }
 }
 
-pub fn Game.steer(edit self, steering: Steering) { @salmon.steering = steering }
+pub fn Game.steer(edit self, steering: Steering) {
+  if @place != :at_sea { @salmon.steering = steering }
+}
 
 pub fn Game.ascend(edit self, quest: Quest, side: Side) {
   if @place == :at_fork and @journey.ascend(quest, side, @sky()) {

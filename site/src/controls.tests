@@ -1,0 +1,58 @@
+import test_tabs { BrowserTab, css, wait }
+import ./steps { at_first_fork, at_sea, prompt }
+
+with test_tabs
+
+// The name of the current that she's in.
+fn current(tab: BrowserTab) -> Text { tab.texts(css(".here h2")).join("") }
+
+test "the arrow keys drift, swim up and drop back" {
+  set_time_limit(2m)
+  tab = at_first_fork()
+  tab.press("up")
+  expect tab.count(css(".current")) == 2 and current(tab) == ""
+  tab.key_down("right")
+  wait(1s)
+  tab.key_up("right")
+  tab.press("up")
+  expect prompt(tab) == "She swims on up the Forge Brook."
+  wait(7s)
+  tab.press("down")
+  expect prompt(tab) == "She lets the river carry her back."
+}
+
+test "of two held arrows the later wins, until it's let go" {
+  set_time_limit(2m)
+  tab = at_first_fork()
+  tab.key_down("left")
+  tab.key_down("right")
+  wait(1s)
+  expect current(tab) == "Forge Brook"
+  tab.key_up("right")
+  wait(2s)
+  expect current(tab) == "River Brora"
+}
+
+test "she follows a drag across the water, but not a pointer that has been let go" {
+  set_time_limit(2m)
+  tab = at_first_fork()
+  tab.point_at(css(".underwater"), 300.0, 400.0)
+  tab.pointer_down()
+  wait(1s)
+  expect current(tab) == "River Brora"
+  tab.point_at(css(".underwater"), 1000.0, 400.0)
+  tab.pointer_up()
+  tab.point_at(css(".underwater"), 300.0, 400.0)
+  wait(3s)
+  expect current(tab) == "Forge Brook"
+}
+
+test "a press on the water before the start doesn't steer her later" {
+  set_time_limit(2m)
+  tab = at_sea()
+  tab.point_at(css(".underwater"), 1200.0, 400.0)
+  tab.click(css(".underwater"))
+  tab.click("Swim in from the sea")
+  wait(8s)
+  expect tab.count(css(".current")) == 2 and current(tab) == ""
+}
