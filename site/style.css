@@ -63,3 +63,5 @@ button:not(.primary):enabled:hover { background: #ffffff29 }
 .likeness { font-weight: 600 }
 .mingled { grid-area: mingled; place-self: end center; width: min(100%, 23rem) }
 .mingled button { flex: 1 }
+.sky { grid-area: sky; place-self: start end; display: flex; align-items: center; padding-block: 0.55rem }
+.sky small { display: block; color: #a9c6cf }

@@ -48,3 +48,14 @@ test "she can drop back from a wrong spring, and the fork remembers it" {
   swim(tab, ["Drop back"])
   expect tab.has_text(css(".right"), "Tried") and not tab.has_text(css(".left"), "Tried")
 }
+
+test "rain changes the flows, and a sample that she took before it" {
+  set_time_limit(2m)
+  tab = at_first_fork()
+  tab.click("Taste left")
+  expect tab.is_visible("Clear skies")
+  wait(31s)
+  expect tab.is_visible("A downpour on the chalk downs")
+  expect tab.is_visible("2,659 + 3,030 = 5,689 L/s")
+  expect tab.texts(css(".left b")) == ["11%", "24%", "20%", "45%"]
+}

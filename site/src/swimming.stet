@@ -16,6 +16,7 @@ pub view Swimming() {
     <p class="prompt" role="status">
       {narration.prompt(play.place, play.journey, play.world.quest)}
     </p>
+    <Sky/>
     if play.place == :at_fork and @reach.source is :fork(left, right) {
       <CurrentCard side={:left} branch={left}/>
       <CurrentCard side={:right} branch={right}/>
@@ -37,4 +38,14 @@ pub view Swimming() {
       </footer>
     </section>
   </div>
+}
+
+view Sky() {
+  <section class="panel sky" aria-label="The weather">
+    <Icon name={if play.sky == :dry { icons.sun } else { icons.cloud_rain }}/>
+    <div>
+      <p>{play.sky.label()}</p>
+      if play.sky is :rain(_, land) { <small>"Streams rich in {land.name} run high."</small> }
+    </div>
+  </section>
 }

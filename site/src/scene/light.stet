@@ -55,3 +55,18 @@ pub fn paint_sunbeams(brush: Brush, eye: Camera, sun: F64) {
     brush.pen.fill()
   }
 }
+
+// Raindrops, seen from below as rings that spread on the surface. `rain` goes from 0 to 1.
+pub fn paint_rain(brush: Brush, eye: Camera, z: F64, rain: F64) {
+  if z - eye.z > 18.0 { return }
+  for i in 0..(9.0 * rain).round().to_int_clamped(0, 9) {
+    drops = 1.3 * eye.time + 10.0 * scatter(z, F64(i))
+    age = drops - drops.floor()
+
+    // Each drop stays where it fell, but the pattern repeats so that it's always overhead.
+    x = (18.0 * scatter(drops.floor() + z, F64(i)) - eye.x).floor_mod(18.0) + eye.x - 9.0
+    (center, scale) = (eye.see(x, surface, z + scatter(F64(i), z)), eye.scale(z))
+    paint = sunlight.css(0.7 * (1.0 - age) * eye.presence(z))
+    brush.ring(center, 0.5 * age * scale, 0.12 * age * scale, 0.016 * scale, paint)
+  }
+}

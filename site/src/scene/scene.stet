@@ -5,6 +5,7 @@ import ../rules/channel
 import ../rules/easing { approach, ramp }
 import ../rules/game { Game, channel_at }
 import ../rules/homing { Quest }
+import ../rules/weather { Rain }
 import ./camera { Camera }
 import ./light
 import ./riverbed { Slice }
@@ -18,7 +19,14 @@ const fresh_water = rgb(6, 96, 104)
 const current_speed = 1.6
 
 // The parts of the view that lag behind the game, so that nothing in it changes with a jolt.
-pub type Scene { x: F64 = 0.0, haze: Color = sea, sun: F64 = 1.0, time: F64 = 0.0 }
+pub type Scene {
+  x: F64 = 0.0,
+  haze: Color = sea,
+  rain: F64 = 0.0,
+  time: F64 = 0.0,
+  // How far the water has run, in meters.
+  carried: F64 = 0.0,
+}
 
 pub fn Scene.new() -> Scene { Scene {} }
 
@@ -32,9 +40,19 @@ pub fn Scene.follow(edit self, quest: Quest, run: Game, seconds: F64) {
 
   stain = color.of_taste(run.journey.reach(quest).taste(run.sky()))
   haze = sea.toward(fresh_water.toward(stain, 0.16), ramp(her.z, -10.0, 20.0))
-  @haze = @haze.toward(haze, approach(0.0, 1.0, 1.5, seconds))
+  @haze = @haze.toward(haze * (1.0 - 0.35 * @rain), approach(0.0, 1.0, 1.5, seconds))
+  rain = if run.sky() is :rain(falling, _) {
+    F64(falling.swell) / F64(Rain.downpour.swell)
+  } else {
+    0.0
+  }
+
+  @rain = approach(@rain, rain, 0.8, seconds)
+  @carried += current_speed * (1.0 + @rain) * seconds
   @time += seconds
 }
+
+fn Scene.sun(self) -> F64 { 1.0 - 0.75 * @rain }
 
 pub fn Scene.paint(self, brush: Brush, width: F64, height: F64, quest: Quest, run: Game) {
   eye = Camera {
@@ -47,7 +65,7 @@ pub fn Scene.paint(self, brush: Brush, width: F64, height: F64, quest: Quest, ru
   }
 
   around = Surroundings(quest.river, run.route, eye.z, run.sky())
-  light.paint_water(brush, eye, @sun)
+  light.paint_water(brush, eye, @sun())
   var z = (eye.z + camera.farthest).floor()
   while z > eye.z + camera.nearest {
     @paint_slice(brush, eye, around, z)
@@ -55,7 +73,7 @@ pub fn Scene.paint(self, brush: Brush, width: F64, height: F64, quest: Quest, ru
   }
 
   @pose(quest, run).paint(brush, eye)
-  light.paint_sunbeams(brush, eye, @sun)
+  light.paint_sunbeams(brush, eye, @sun())
 }
 
 // She reddens as she climbs, whether or not she's going the right way.
@@ -67,7 +85,8 @@ fn Scene.pose(self, quest: Quest, run: Game) -> Pose {
 }
 
 fn Scene.paint_slice(self, brush: Brush, eye: Camera, around: Surroundings, z: F64) {
-  light.paint_ripples(brush, eye, z, @sun)
+  light.paint_ripples(brush, eye, z, @sun())
+  light.paint_rain(brush, eye, z, @rain)
   Slice(around.channels_at(z), z).paint(brush, eye)
   for near in around.channels {
     if near.branches is not none and z == near.start + channel.length - 1.0 {
@@ -75,7 +94,6 @@ fn Scene.paint_slice(self, brush: Brush, eye: Camera, around: Surroundings, z: F
     }
   }
 
-  carried = current_speed * @time
-  row = z + carried.floor()
-  for current in around.currents { current.paint_row(brush, eye, row, row - carried) }
+  row = z + @carried.floor()
+  for current in around.currents { current.paint_row(brush, eye, row, row - @carried) }
 }
