@@ -3,11 +3,12 @@ import widgets/shortcuts { Command }
 import ./play
 import ./rules/river { Side }
 
-pub type Order = swim_up | drop_back
+pub type Order = swim_up | drop_back | hint
 
 pub live commands = [
   Command { id: Order.swim_up, label: "Swim up the current she's in", keys: "up" },
   Command { id: Order.drop_back, label: "Drop back to the last fork", keys: "down" },
+  Command { id: Order.hint, label: "Take a hint from her instinct", keys: "h" },
 ]
 
 var listener = shortcuts.Listener()
@@ -37,6 +38,7 @@ pub fn press_key(event: KeyEvent) {
   match order {
     :swim_up => if play.current is some(side) { play.ascend(side) }
     :drop_back => play.drop_back()
+    :hint => play.ask_instinct()
   }
 }
 

@@ -43,7 +43,8 @@ test "she can drop back from a wrong spring, and the fork remembers it" {
   set_time_limit(2m)
   tab = at_first_fork()
   swim(tab, ["Swim up right", "Swim up right"])
-  expect prompt(tab) == "The Kite Burn ends here, and it isn't home."
+  expect prompt(tab)
+    == "The Kite Burn ends here, and it isn't home. She lost the trace 2 forks back."
   expect tab.count(css(".current")) == 0
   swim(tab, ["Drop back"])
   expect tab.has_text(css(".right"), "Tried") and not tab.has_text(css(".left"), "Tried")
@@ -58,4 +59,15 @@ test "rain changes the flows, and a sample that she took before it" {
   expect tab.is_visible("A downpour on the chalk downs")
   expect tab.is_visible("2,659 + 3,030 = 5,689 L/s")
   expect tab.texts(css(".left b")) == ["11%", "24%", "20%", "45%"]
+}
+
+test "a hint points the way, or says that she has passed it" {
+  set_time_limit(2m)
+  tab = at_first_fork()
+  tab.click("Hint")
+  expect prompt(tab) == "Something older than memory pulls her to the left."
+  swim(tab, ["Swim up right"])
+  expect prompt(tab) == "Two waters meet. Drift left and right to taste them."
+  tab.press("h")
+  expect prompt(tab) == "She lost the trace at the last fork."
 }

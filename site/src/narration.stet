@@ -14,9 +14,19 @@ pub fn prompt(place: Place, trip: Journey, quest: Quest) -> Text {
       some(true) => "She swims on up the {name}."
       some(false) => "She lets the river carry her back."
     }
+    :at_fork if trip.has_asked_here() => instinct(trip, quest)
     :at_fork => at_fork(trip.has_tasted(:left), trip.has_tasted(:right))
-    :at_wrong_spring => "The {name} ends here, and it isn't home."
+    :at_wrong_spring => "The {name} ends here, and it isn't home. {instinct(trip, quest)}"
     :at_home => "The {name}. This is the water. She is home."
+  }
+}
+
+fn instinct(trip: Journey, quest: Quest) -> Text {
+  match journey.advise(trip.turns, quest.way_home) {
+    :go(side) => "Something older than memory pulls her to the {side.name}."
+    :go_back(1) => "She lost the trace at the last fork."
+    :go_back(forks) => "She lost the trace {forks} forks back."
+    :stay => "She is home."
   }
 }
 

@@ -16,6 +16,7 @@ pub live current = @run.salmon.current()
 pub fn start() { @run.start() }
 pub fn steer(steering: Steering) { @run.steer(steering) }
 pub fn ascend(side: Side) { @run.ascend(@world.quest, side) }
+pub fn ask_instinct() { @run.ask_instinct() }
 pub fn drop_back() { @run.drop_back(@world.quest) }
 
 // A slow frame is played in short steps, so that she swims the same way on any screen.

@@ -35,6 +35,12 @@ pub view Swimming() {
         >
           <Icon name={icons.arrow_down}/>"Drop back"
         </button>
+        <button
+          disabled={play.place != :at_fork or play.journey.has_asked_here()}
+          on.click={play.ask_instinct()}
+        >
+          <Icon name={icons.sparkles}/>"Hint"
+        </button>
       </footer>
     </section>
   </div>

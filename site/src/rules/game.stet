@@ -43,6 +43,10 @@ pub fn Game.ascend(edit self, quest: Quest, side: Side) {
   }
 }
 
+pub fn Game.ask_instinct(edit self) {
+  if @place == :at_fork { @journey.ask_instinct() }
+}
+
 pub fn Game.can_drop_back(self) -> Bool {
   @place is :at_fork | :at_wrong_spring and not @journey.turns.is_empty()
 }
