@@ -1,4 +1,5 @@
 import test_tabs { css, open_tab, wait }
+import ./steps { at_first_fork, prompt, swim }
 
 with test_tabs
 
@@ -20,4 +21,14 @@ test "she's silver at sea" {
   wait(2s)
   flank = tab.color_at(css(".underwater"), 650.0, 445.0)
   expect flank.r > 170 and flank.g > 190 and flank.b > 200
+}
+
+test "at home, her eggs glow in the gravel" {
+  set_time_limit(2m)
+  tab = at_first_fork()
+  expect tab.color_at(css(".underwater"), 640.0, 575.0).r < 150
+  swim(tab, ["Swim up left", "Swim up right", "Swim up left"])
+  expect prompt(tab) == "The Shadow Burn. This is the water. She is home."
+  wait(2s)
+  expect tab.color_at(css(".underwater"), 640.0, 575.0).r > 190
 }

@@ -1,12 +1,13 @@
 // Paints the underwater view, from the farthest slice of the river to the nearest.
 import ../brush { Brush }
 import ../color { Color, rgb }
-import ../rules/channel
+import ../rules/channel { Channel }
 import ../rules/easing { approach, ramp }
 import ../rules/game { Game, channel_at }
 import ../rules/homing { Quest }
 import ../rules/weather { Rain }
 import ./camera { Camera }
+import ./life
 import ./light
 import ./riverbed { Slice }
 import ./salmon { Pose }
@@ -26,6 +27,7 @@ pub type Scene {
   time: F64 = 0.0,
   // How far the water has run, in meters.
   carried: F64 = 0.0,
+  eggs_laid: F64 = 0.0,
 }
 
 pub fn Scene.new() -> Scene { Scene {} }
@@ -49,6 +51,7 @@ pub fn Scene.follow(edit self, quest: Quest, run: Game, seconds: F64) {
 
   @rain = approach(@rain, rain, 0.8, seconds)
   @carried += current_speed * (1.0 + @rain) * seconds
+  @eggs_laid = if run.place == :at_home { approach(@eggs_laid, 1.0, 0.7, seconds) } else { 0.0 }
   @time += seconds
 }
 
@@ -72,6 +75,11 @@ pub fn Scene.paint(self, brush: Brush, width: F64, height: F64, quest: Quest, ru
     z -= 1.0
   }
 
+  if run.place == :at_home {
+    home = channel_at(quest.river, quest.way_home)
+    life.paint_eggs(brush, eye, home.head_x, home.pool() + 1.0, @eggs_laid)
+  }
+
   @pose(quest, run).paint(brush, eye)
   light.paint_sunbeams(brush, eye, @sun())
 }
@@ -88,12 +96,17 @@ fn Scene.paint_slice(self, brush: Brush, eye: Camera, around: Surroundings, z: F
   light.paint_ripples(brush, eye, z, @sun())
   light.paint_rain(brush, eye, z, @rain)
   Slice(around.channels_at(z), z).paint(brush, eye)
-  for near in around.channels {
-    if near.branches is not none and z == near.start + channel.length - 1.0 {
-      riverbed.paint_divider(brush, eye, near.head_x, z)
-    }
-  }
-
+  for near in around.channels_at(z) { paint_features(brush, eye, near, z) }
   row = z + @carried.floor()
   for current in around.currents { current.paint_row(brush, eye, row, row - @carried) }
+}
+
+fn paint_features(brush: Brush, eye: Camera, near: Channel, z: F64) {
+  banks = near.banks(z)
+  if z < near.pool() { life.paint_shoal(brush, eye, banks.middle(), banks.right - banks.left, z) }
+  if near.branches is none {
+    if z == near.pool() + 4.0 { life.paint_spring(brush, eye, near.head_x, z) }
+  } else if z == near.start + channel.length - 1.0 {
+    riverbed.paint_divider(brush, eye, near.head_x, z)
+  }
 }
