@@ -28,7 +28,7 @@ test "at home, her eggs glow in the gravel" {
   tab = at_first_fork()
   expect tab.color_at(css(".underwater"), 640.0, 575.0).r < 150
   swim(tab, ["Swim up left", "Swim up right", "Swim up left"])
-  expect prompt(tab) == "The Shadow Burn. This is the water. She is home."
+  expect prompt(tab) == "This is the water. She is home."
   wait(2s)
   expect tab.color_at(css(".underwater"), 640.0, 575.0).r > 190
 }

@@ -14,6 +14,8 @@ pub fn Brush.trace(self, points: [Point]) {
 // Changing color costs the browser more than a small shape does, so shapes use the last one loaded.
 pub fn Brush.load(self, paint: Str) { @pen.fill_style = paint }
 
+pub fn Brush.set_opacity(self, opacity: F64) { @pen.global_alpha = opacity }
+
 pub fn Brush.shape(self, points: [Point]) {
   @trace(points)
   @pen.fill()

@@ -17,7 +17,7 @@ pub fn prompt(place: Place, trip: Journey, quest: Quest) -> Text {
     :at_fork if trip.has_asked_here() => instinct(trip, quest)
     :at_fork => at_fork(trip.has_tasted(:left), trip.has_tasted(:right))
     :at_wrong_spring => "The {name} ends here, and it isn't home. {instinct(trip, quest)}"
-    :at_home => "The {name}. This is the water. She is home."
+    :at_home => "This is the water. She is home."
   }
 }
 

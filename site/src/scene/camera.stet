@@ -5,7 +5,7 @@ import ../rules/point { Point }
 
 pub const surface = 4.4
 pub const farthest = 30.0
-pub const nearest = 0.7
+pub const nearest = 1.2
 pub const behind_her = 4.6
 const eye_height = 2.3
 

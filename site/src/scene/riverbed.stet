@@ -52,7 +52,7 @@ fn Slice.paint_ground(self, brush: Brush, eye: Camera) {
   })
 
   // Nearer slices cover everything below this.
-  foot = min(eye.height, eye.see(0.0, -0.3, @z - 1.5).y)
+  foot = min(eye.height, eye.see(0.0, -0.2, @z - 3.0).y)
   outline.extend([Point { x: eye.width + 99.0, y: foot }, Point { x: -99.0, y: foot }])
   brush.load(eye.misted(rgb(16, 42, 46) * (0.88 + 0.24 * scatter(@z, 1.0)), @z).css())
   brush.shape(outline)

@@ -33,15 +33,9 @@ pub type Scene {
 pub fn Scene.new() -> Scene { Scene {} }
 
 pub fn Scene.follow(edit self, quest: Quest, run: Game, seconds: F64) {
-  her = run.salmon
-
-  // In a pool the view leans toward the middle, to keep both branches in sight.
-  middle = channel_at(quest.river, run.journey.turns).head_x
-  lean = if her.is_in_pool() { (0.5 * (middle - her.x)).clamp(-1.3, 1.3) } else { 0.0 }
-  @x = approach(@x, her.x + lean, 4.0, seconds)
-
+  @x = approach(@x, viewpoint(quest, run), 4.0, seconds)
   stain = color.of_taste(run.journey.reach(quest).taste(run.sky()))
-  haze = sea.toward(fresh_water.toward(stain, 0.16), ramp(her.z, -10.0, 20.0))
+  haze = sea.toward(fresh_water.toward(stain, 0.16), ramp(run.salmon.z, -10.0, 20.0))
   @haze = @haze.toward(haze * (1.0 - 0.35 * @rain), approach(0.0, 1.0, 1.5, seconds))
   rain = if run.sky() is :rain(falling, _) {
     F64(falling.swell) / F64(Rain.downpour.swell)
@@ -53,6 +47,15 @@ pub fn Scene.follow(edit self, quest: Quest, run: Game, seconds: F64) {
   @carried += current_speed * (1.0 + @rain) * seconds
   @eggs_laid = if run.place == :at_home { approach(@eggs_laid, 1.0, 0.7, seconds) } else { 0.0 }
   @time += seconds
+}
+
+// The view follows her, but stays off the banks on a bend. In a pool it leans toward the middle, to
+// keep both branches in sight.
+fn viewpoint(quest: Quest, run: Game) -> F64 {
+  (her, z) = (run.salmon, run.salmon.z - camera.behind_her)
+  here = channel_at(quest.river, surroundings.turns_below(z, run.route))
+  lean = if her.is_in_pool() { (0.5 * (here.head_x - her.x)).clamp(-1.0, 1.0) } else { 0.0 }
+  (her.x + lean).clamp(here.banks(z).left + 0.8, here.banks(z).right - 0.8)
 }
 
 fn Scene.sun(self) -> F64 { 1.0 - 0.75 * @rain }
@@ -95,8 +98,13 @@ fn Scene.pose(self, quest: Quest, run: Game) -> Pose {
 fn Scene.paint_slice(self, brush: Brush, eye: Camera, around: Surroundings, z: F64) {
   light.paint_ripples(brush, eye, z, @sun())
   light.paint_rain(brush, eye, z, @rain)
+
+  // The nearest slices fade away, and so don't vanish with a blink.
+  brush.set_opacity(ramp(z - eye.z, camera.nearest, camera.nearest + 1.6))
   Slice(around.channels_at(z), z).paint(brush, eye)
   for near in around.channels_at(z) { paint_features(brush, eye, near, z) }
+  brush.set_opacity(1.0)
+
   row = z + @carried.floor()
   for current in around.currents { current.paint_row(brush, eye, row, row - @carried) }
 }

@@ -10,12 +10,17 @@ pub data Surroundings { channels: List<Channel>, currents: List<Current> }
 // She can't see as far as a reach is long, so the reach at `z` and its two branches are enough,
 // with the currents that run into them.
 pub fn Surroundings.new(whole_river: Reach, route: [Side], z: F64, sky: Weather) -> Surroundings {
-  turns = route[..(z / channel.length).floor().to_int_clamped(0, route.size)]
+  turns = turns_below(z, route)
   Surroundings {
     channels: ways_from(whole_river, turns, 1).map(way => channel_at(whole_river, way)),
     currents: ways_from(whole_river, turns, 2)
       .filter_map(way => current_from(whole_river, way, sky)),
   }
+}
+
+// The part of a route that leads to the reach at `z`.
+pub fn turns_below(z: F64, route: [Side]) -> [Side] {
+  route[..(z / channel.length).floor().to_int_clamped(0, route.size)]
 }
 
 fn current_from(whole_river: Reach, turns: [Side], sky: Weather) -> Current? {
