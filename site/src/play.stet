@@ -6,6 +6,7 @@ import ./rules/watershed { Watershed }
 
 pub var world = Watershed(1, :small)
 pub var run = Game(@world.quest, @world.number)
+pub var is_over = false
 
 // The game changes on every frame, but these seldom do, so views read them and not the game.
 pub live place = @run.place
@@ -23,4 +24,12 @@ pub fn drop_back() { @run.drop_back(@world.quest) }
 pub fn advance(seconds: F64) {
   steps = (seconds / 0.04).ceil().to_int_clamped(1, 100)
   for _ in 0..steps { @run.advance(@world.quest, seconds / F64(steps)) }
+}
+
+// She has a moment at home before the ending.
+task reveal_watershed {
+  run while @place == :at_home
+
+  await sleep(5s)
+  @is_over = true
 }

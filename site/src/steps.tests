@@ -36,3 +36,13 @@ pub fn swim(tab: BrowserTab, buttons: [Str]) {
 }
 
 pub fn prompt(tab: BrowserTab) -> Text { tab.texts(css(".prompt")).join("") }
+
+// She goes to the end of Kite Burn and back, before she finds the way.
+pub fn at_ending_after_detour() -> BrowserTab {
+  tab = at_first_fork()
+  swim(tab, ["Swim up right", "Swim up right", "Drop back", "Drop back"])
+  tab.click("Hint")
+  swim(tab, ["Swim up left", "Swim up right", "Swim up left"])
+  wait(6s)
+  tab
+}

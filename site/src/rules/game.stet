@@ -74,11 +74,7 @@ fn passage_into(whole_river: Reach, turns: [Side], is_upstream: Bool = true) -> 
 
 pub fn channel_at(whole_river: Reach, turns: [Side]) -> Channel {
   var found = channel.from_the_sea(whole_river)
-  for i, turn in turns {
-    found =
-      found.branch(turn, whole_river.follow(turns[..i + 1]) else panic("there's no such reach"))
-  }
-
+  for i, turn in turns { found = found.branch(turn, whole_river.at(turns[..i + 1])) }
   found
 }
 

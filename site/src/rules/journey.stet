@@ -17,9 +17,7 @@ pub type Journey {
 
 pub fn Journey.new() -> Journey { Journey {} }
 
-pub fn Journey.reach(self, quest: Quest) -> read Reach {
-  quest.river.follow(@turns) else panic("she has left the river")
-}
+pub fn Journey.reach(self, quest: Quest) -> read Reach { quest.river.at(@turns) }
 
 // Returns false at a spring, where there's nowhere further to go.
 pub fn Journey.ascend(edit self, quest: Quest, side: Side, sky: Weather) -> Bool {

@@ -69,6 +69,13 @@ pub fn Reach.follow(self, turns: [Side]) -> read Reach? {
   if turn == :left { left.follow(turns[1..]) } else { right.follow(turns[1..]) }
 }
 
+// The same, for turns that are known to stay in the river.
+pub fn Reach.at(self, turns: [Side]) -> read Reach {
+  @follow(turns) else panic("these turns go past a spring")
+}
+
+pub fn Reach.kilometers(self) -> F64 { (@head - @mouth).length() }
+
 // The turns to each spring, from the leftmost to the rightmost.
 pub fn Reach.ways_to_springs(self) -> List<List<Side>> {
   :fork(left, right) = @source else return [[]]

@@ -111,7 +111,10 @@ fn Scene.paint_slice(self, brush: Brush, eye: Camera, around: Surroundings, z: F
 
 fn paint_features(brush: Brush, eye: Camera, near: Channel, z: F64) {
   banks = near.banks(z)
-  if z < near.pool() { life.paint_shoal(brush, eye, banks.middle(), banks.right - banks.left, z) }
+  if z < near.pool() {
+    life.paint_shoal(brush, eye, banks.middle(), banks.right - banks.left, z)
+  }
+
   if near.branches is none {
     if z == near.pool() + 4.0 { life.paint_spring(brush, eye, near.head_x, z) }
   } else if z == near.start + channel.length - 1.0 {

@@ -1,0 +1,22 @@
+.ending {
+  display: flex;
+  flex-wrap: wrap;
+  justify-content: center;
+  align-items: start;
+  gap: 1.5rem 2.5rem;
+  padding: 1.2rem;
+  animation: surface 1s;
+}
+
+.story { display: grid; flex: 1 1 22rem; gap: 1.2rem; max-width: 34rem; padding-block: 1rem }
+h1 { font-size: 2.4rem; line-height: 1.1; outline: none }
+.summary, dt, small { color: #a9c6cf }
+
+dl { display: flex; justify-content: space-between; gap: 0.8rem; margin: 0 }
+dl > div { display: block }
+dt { font-size: 0.87em }
+dd { margin: 0; font: 1.6rem var(--font-heading); white-space: nowrap }
+
+ol { margin: 0; padding: 0; list-style: none }
+li { display: flex; justify-content: space-between; align-items: center; gap: 1rem; margin: 0; padding-block: 0.5rem; border-top: 1px solid #ffffff1f }
+.badge { flex: none }

@@ -1,0 +1,71 @@
+// What the ending says about a journey.
+import math
+import ./homing { Quest }
+import ./journey { Journey, Move }
+import ./river { Reach, Side }
+import ./taste { likeness }
+import ./weather { Weather }
+
+// One swim along the whole of the reach that these turns lead to.
+pub data Leg { turns: List<Side>, is_upstream: Bool }
+
+pub fn legs(trip: Journey) -> List<Leg> {
+  var found: List<Leg> = [Leg { turns: [], is_upstream: true }]
+  for i, move in trip.moves {
+    // She drops back down the reach that she was already in.
+    swum = if move.is_upstream { move } else { trip.moves[i - 1] }
+    found.push(Leg { turns: swum.turns, is_upstream: move.is_upstream })
+  }
+
+  found
+}
+
+pub fn kilometers(trip: Journey, quest: Quest) -> F64 {
+  math.sum_of(legs(trip), leg => quest.river.at(leg.turns).kilometers())
+}
+
+// A wrong turn leaves the way home. At any fork above that, neither choice is right.
+pub table Verdict | label: Str {
+  homeward        | "Homeward"
+  wrong           | "Wrong turn"
+  astray          | "Astray"
+}
+
+// `fork` counts from the sea. `taken` and `passed` are how like home the two currents were just
+// then.
+pub data Choice {
+  fork: Int,
+  side: Side,
+  name: Text,
+  verdict: Verdict,
+  taken: Int,
+  passed: Int,
+  sky: Weather,
+}
+
+pub fn choices(trip: Journey, quest: Quest) -> List<Choice> {
+  trip.moves.filter(move => move.is_upstream).map(move => choice(move, quest))
+}
+
+pub fn wrong_turns(trip: Journey, quest: Quest) -> Int {
+  choices(trip, quest).count(made => made.verdict == :wrong)
+}
+
+fn choice(move: Move, quest: Quest) -> Choice {
+  fork = move.turns.size
+  (below, side) = (move.turns[..fork - 1], move.turns[fork - 1])
+  (chosen, other) = (quest.river.at(move.turns), quest.river.at(below + [side.other()]))
+  verdict: Verdict = match journey.advise(below, quest.way_home) {
+    :go(homeward) => if homeward == side { :homeward } else { :wrong }
+    else => :astray
+  }
+
+  taken = likeness(chosen.taste(move.sky), quest.home.taste)
+  passed = likeness(other.taste(move.sky), quest.home.taste)
+  Choice { fork, side, name: chosen.name, verdict, taken, passed, sky: move.sky }
+}
+
+// The percent of the water at the river's mouth that comes from home, in dry weather.
+pub fn trace_at_sea(quest: Quest) -> Int {
+  taste.nearest_percent(quest.home.dry_flow, quest.river.water(:dry).flow)
+}
