@@ -30,6 +30,12 @@ pub fn Brush.line(self, points: [Point], width: F64, paint: Str) {
   @pen.stroke()
 }
 
+pub fn Brush.dashes(self, points: [Point], width: F64, paint: Str) {
+  @pen.set_line_dash([1.5 * width, 1.8 * width])
+  @line(points, width, paint)
+  @pen.set_line_dash(List<F64>())
+}
+
 pub fn Brush.oval(self, center: Point, across: F64, down: F64) {
   @pen.begin_path()
   @pen.ellipse(center.x, center.y, across, down, 0, 0, tau)

@@ -8,6 +8,10 @@
   animation: surface 1s;
 }
 
+figure { flex: 9 1 22rem; max-width: max(22rem, 100dvh - 4.5rem); margin: 0 }
+.chart { display: block; width: 100%; height: auto }
+figcaption { margin-top: 0.4rem; color: #a9c6cf; text-align: center }
+
 .story { display: grid; flex: 1 1 22rem; gap: 1.2rem; max-width: 34rem; padding-block: 1rem }
 h1 { font-size: 2.4rem; line-height: 1.1; outline: none }
 .summary, dt, small { color: #a9c6cf }

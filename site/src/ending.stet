@@ -1,4 +1,9 @@
 // The last screen, which looks back over her journey.
+import browser
+import extra/zoomable { Zoomable }
+import ./brush { Brush }
+import ./chart/chart
+import ./chart/sheet
 import ./play
 import ./rules/logbook { Choice }
 
@@ -6,6 +11,21 @@ pub view Ending() {
   live quest = play.world.quest
 
   <div class="ending">
+    <figure>
+      <Zoomable label="Map of the watershed">
+        <canvas
+          class="chart"
+          width={sheet.side}
+          height={sheet.side}
+          role="img"
+          aria-label="The {@quest.river.name}, with her path from the sea to home"
+          on.mount={await unfold(element)}
+        ></canvas>
+      </Zoomable>
+      <figcaption>
+        "The blue dashes are her path. Each stream is striped with its own taste."
+      </figcaption>
+    </figure>
     <section class="story">
       <h1 tabindex="-1" autofocus>"Home is the {@quest.river.at(@quest.way_home).name}"</h1>
       <p class="summary">
@@ -18,6 +38,19 @@ pub view Ending() {
       </ol>
     </section>
   </div>
+}
+
+fn unfold(canvas: HTMLCanvasElement) {
+  brush = Brush { pen: canvas.get_context("2d") else return }
+  legs = logbook.legs(play.journey)
+  began = await Window.next_frame()
+  while not Window.matches_media("(prefers-reduced-motion: reduce)") {
+    seconds = (await Window.next_frame() - began) / 1000.0
+    if seconds >= chart.seconds_to_draw { break }
+    chart.paint(brush, play.world, legs, seconds)
+  }
+
+  chart.paint(brush, play.world, legs, chart.seconds_to_draw)
 }
 
 view Totals() {

@@ -1,4 +1,4 @@
-import test_tabs { css }
+import test_tabs { BrowserTab, css, wait }
 import ./steps { at_ending_after_detour }
 
 with test_tabs
@@ -17,4 +17,34 @@ test "the ending adds up her journey, and lists each choice" {
   expect reasons[0] == "37% like home, against 64%."
   expect turns[4] == "Fork 3: left, up the Shadow Burn"
   expect reasons[4] == "100% like home, against 48%. A downpour on the chalk downs."
+}
+
+// Whether her blue trail passes within about 300 meters of this place, which is in kilometers.
+fn has_trail(tab: BrowserTab, east: F64, north: F64) -> Bool {
+  side = tab.bounding_box(css(".chart")).width
+  (x, y) = (side * (0.5 + east / 17.92), side * (0.93 - north / 17.92))
+  for across in -12..=12 by 2 {
+    for down in -12..=12 by 3 {
+      pixel = tab.color_at(css(".chart"), x + F64(across), y + F64(down))
+      if (pixel.r, pixel.g, pixel.b) == (96, 205, 255) { return true }
+    }
+  }
+
+  false
+}
+
+test "the map has her trail on the streams that she swam, and on no others" {
+  set_time_limit(3m)
+  tab = at_ending_after_detour()
+  wait(8s)
+
+  // These are on the lower Forge Brook, Kite Burn and Shadow Burn.
+  expect has_trail(tab, 1.9, 4.8) and has_trail(tab, 4.9, 5.7) and has_trail(tab, -3.1, 10.5)
+
+  // These are on Flint Brook, the upper Forge Brook and the upper Brora.
+  expect not (has_trail(tab, -3.5, 7.1) or has_trail(tab, 3.3, 7.3) or has_trail(tab, -1.7, 11.4))
+
+  side = tab.bounding_box(css(".chart")).width
+  home = tab.color_at(css(".chart"), side * (0.5 - 4.67 / 17.92), side * (0.93 - 12.42 / 17.92))
+  expect (home.r, home.g, home.b) == (255, 226, 170)
 }

@@ -1,0 +1,85 @@
+// The map of the whole watershed, with her wanderings drawn on it.
+import ../brush { Brush }
+import ../color { rgb }
+import ../rules/easing { ramp }
+import ../rules/logbook { Leg }
+import ../rules/point { Point }
+import ../rules/river { Reach }
+import ../rules/taste { Flavor }
+import ../rules/watershed { Watershed }
+import ./country
+import ./sheet { Sheet, label, width_of }
+
+// The streams spread up from the sea, and then her trail follows them.
+pub const seconds_to_draw = 7.0
+
+const trail_color = rgb(96, 205, 255)
+const home_color = rgb(255, 226, 170)
+
+pub fn paint(brush: Brush, world: Watershed, legs: [Leg], seconds: F64) {
+  paper = Sheet { radius: world.level.radius }
+  whole_river = world.quest.river
+  country.paint(brush, paper, world.lands)
+  paint_streams(brush, paper, whole_river, 3.0 * seconds)
+  country.name_lands(brush, paper, world.lands)
+
+  swum = ramp(seconds, 1.0, seconds_to_draw)
+  brush.dashes(first_part(trail(paper, whole_river, legs), swum), 8.0, trail_color.css())
+  for leg in first_part(legs, swum) {
+    reach = whole_river.at(leg.turns)
+    if leg.turns == world.quest.way_home {
+      mark_home(brush, paper.place(reach.head), reach.name)
+    } else if leg.is_upstream and reach.source is :spring(_) {
+      label(brush, reach.name, paper.place(reach.head) - Point { y: 46.0 }, trail_color)
+    }
+  }
+}
+
+fn first_part<T>(items: [T], fraction: F64) -> [T] {
+  items[..(fraction * F64(items.size)).to_int_clamped(0, items.size)]
+}
+
+// Each reach is four strands side by side, as wide as its flavors are strong. `grown` is how many
+// reaches' worth of river to draw above this one's mouth.
+fn paint_streams(brush: Brush, paper: Sheet, reach: Reach, grown: F64) {
+  if reach.source is :fork(left, right) {
+    paint_streams(brush, paper, left, grown - 1.0)
+    paint_streams(brush, paper, right, grown - 1.0)
+  }
+
+  (taste, width) = (reach.taste(:dry), width_of(reach))
+  var edge = -width / 2.0
+  for flavor in Flavor.all {
+    strand = width * F64(taste.percent(flavor)) / 100.0
+    course = paper.course(reach, edge + strand / 2.0)
+    brush.line(first_part(course, grown), strand + 0.6, color.of_flavor(flavor).css())
+    edge += strand
+  }
+}
+
+// Her trail goes up one side of a stream and comes down the other, further out each time that she
+// returns to it.
+fn trail(paper: Sheet, whole_river: Reach, legs: [Leg]) -> List<Point> {
+  var points = List<Point>()
+  for i, leg in legs {
+    reach = whole_river.at(leg.turns)
+    gap = width_of(reach) / 2.0 + 14.0 * F64(1 + legs[..i].count(earlier => earlier == leg))
+    course = if leg.is_upstream {
+      paper.course(reach, gap)
+    } else {
+      paper.course(reach, -gap).reversed()
+    }
+
+    points.extend(course[2..course.size - 2])
+  }
+
+  points
+}
+
+fn mark_home(brush: Brush, at: Point, name: Str) {
+  brush.glow(at, 130.0, home_color, 0.6)
+  brush.ring(at, 32.0, 32.0, 4.0, home_color.css())
+  brush.load(home_color.css())
+  brush.oval(at, 17.0, 17.0)
+  label(brush, "{name} (home)", at - Point { y: 68.0 }, home_color)
+}
