@@ -2,6 +2,7 @@ import ./controls
 import ./ending { Ending }
 import ./play
 import ./swimming { Swimming }
+import ./title { Title }
 import ./underwater { Underwater }
 
 view Page() {
@@ -9,12 +10,8 @@ view Page() {
     if play.is_over {
       <Ending/>
     } else {
-      <Underwater/>
-      if play.place == :at_sea {
-        <button class="primary" on.click={play.start()}>"Swim in from the sea"</button>
-      } else {
-        <Swimming/>
-      }
+      <Underwater key={play.restarts}/>
+      if play.place == :at_sea { <Title/> } else { <Swimming/> }
     }
   </main>
 }

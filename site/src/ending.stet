@@ -6,6 +6,7 @@ import ./chart/chart
 import ./chart/sheet
 import ./play
 import ./rules/logbook { Choice }
+import ./rules/watershed { Level }
 
 pub view Ending() {
   live quest = play.world.quest
@@ -33,6 +34,7 @@ pub view Ending() {
         "that the {@quest.river.name} brings to the sea. Her young will remember its taste."
       </p>
       <Totals/>
+      <WhatNext/>
       <ol>
         for i, choice in logbook.choices(play.journey, @quest) key i { <Entry choice={choice}/> }
       </ol>
@@ -66,6 +68,22 @@ view Totals() {
     <div><dt>"Hints"</dt><dd>"{play.journey.hints()}"</dd></div>
     <div><dt>"Time"</dt><dd>"{seconds / 60}:{(seconds % 60).zero_pad(2)}"</dd></div>
   </dl>
+}
+
+table after(level: Level) -> Level {
+  :small          => :long
+  :long or :great => :great
+}
+
+view WhatNext() {
+  level = play.world.level
+
+  <div class="row">
+    <button class="primary" on.click={play.find_another_river(after(level))}>
+      if level == :great { "Try another river" } else { "Try a bigger river" }
+    </button>
+    <button on.click={play.go_to_sea(play.world.number, level)}>"Swim this one again"</button>
+  </div>
 }
 
 view Entry(choice: Choice) {

@@ -17,6 +17,13 @@ test "the ending adds up her journey, and lists each choice" {
   expect reasons[0] == "37% like home, against 64%."
   expect turns[4] == "Fork 3: left, up the Shadow Burn"
   expect reasons[4] == "100% like home, against 48%. A downpour on the chalk downs."
+
+  // Nothing of that journey is left in the next.
+  tab.click("Swim this one again")
+  tab.click("Swim in from the sea")
+  wait(8s)
+  expect tab.is_visible("1,935 + 2,262 = 4,197 L/s") and tab.is_enabled("Hint")
+  expect tab.count(css(".current .badge")) == 0
 }
 
 // Whether her blue trail passes within about 300 meters of this place, which is in kilometers.

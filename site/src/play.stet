@@ -1,12 +1,16 @@
 // The game that's being played, and everything that can change it.
+import router
 import ./rules/game { Game }
 import ./rules/river { Side }
 import ./rules/swimmer { Steering }
-import ./rules/watershed { Watershed }
+import ./rules/watershed { Level, RiverNumber, Watershed, river_count }
 
-pub var world = Watershed(1, :small)
+pub var world = river_in_address()
 pub var run = Game(@world.quest, @world.number)
 pub var is_over = false
+
+// How many times she has been sent back to sea after setting out.
+pub var restarts = 0
 
 // The game changes on every frame, but these seldom do, so views read them and not the game.
 pub live place = @run.place
@@ -14,7 +18,34 @@ pub live journey = @run.journey
 pub live sky = @run.sky()
 pub live current = @run.salmon.current()
 
-pub fn start() { @run.start() }
+fn river_in_address() -> Watershed {
+  asked_for = RiverNumber.of((router.query("river") else "").to_int() else 0)
+  level = Level.from_name(router.query("size") else "") else :small
+  Watershed(asked_for else (1 + Random.below(river_count)), level)
+}
+
+// With the river in the address, a friend who's sent the link swims the same one.
+fn show_in_address() {
+  router.replace("?river={@world.number}&size={@world.level.name}")
+}
+
+pub fn go_to_sea(number: RiverNumber, level: Level) {
+  if @place != :at_sea { @restarts += 1 }
+  @world = Watershed(number, level)
+  @run = Game(@world.quest, number)
+  @is_over = false
+  show_in_address()
+}
+
+pub fn find_another_river(level: Level) {
+  go_to_sea(1 + (@world.number + Random.below(river_count - 1)) % river_count, level)
+}
+
+pub fn start() {
+  @run.start()
+  show_in_address()
+}
+
 pub fn steer(steering: Steering) { @run.steer(steering) }
 pub fn ascend(side: Side) { @run.ascend(@world.quest, side) }
 pub fn ask_instinct() { @run.ask_instinct() }

@@ -9,13 +9,16 @@ import ./river { Reach, Spring }
 import ./taste { Flavor, Taste }
 
 // `forks` is how many there are on the way home, and `radius` is the basin's, in kilometers.
-pub table Level | label: Str    | springs: Int | forks: Int | margin: Margin | radius: F64 {
-  small         | "Small river" | 9            | 3          | 10             | 8.0
-  long          | "Long river"  | 20           | 5          | 6              | 12.0
-  great         | "Great river" | 34           | 6          | 3              | 16.0
+// A home that's nearly all one flavor is easy to find, so no flavor of it may be above `purest`.
+pub table Level | label: Str | springs: Int | forks: Int | margin: Margin | purest: Int
+    | radius: F64 {
+  small | "Small river" | 9  | 3 | 10 | 85 | 8.0
+  long  | "Long river"  | 20 | 5 | 6  | 55 | 12.0
+  great | "Great river" | 34 | 6 | 3  | 45 | 16.0
 }
 
-pub type RiverNumber = Int where 1 <= it <= 9999
+pub const river_count = 9999
+pub type RiverNumber = Int where 1 <= it <= river_count
 
 // Where one kind of land is centered.
 pub data Land { flavor: Flavor, center: Point }
@@ -33,6 +36,7 @@ pub fn Watershed.new(number: RiverNumber, level: Level) -> Watershed {
     rng.shuffle(edit ways)
     for way in ways {
       quest = homing.choose_home(whole_river, way, level.margin) else continue
+      if Flavor.all.any(flavor => quest.home.taste.percent(flavor) > level.purest) { continue }
       return Watershed { number, level, lands, quest }
     }
   }

@@ -66,7 +66,7 @@ test "every reach is the sum of its springs" (number: RiverNumber, sky: Weather,
 test "every river number finds a home" {
   set_time_limit(5m)
   level = each(Level.small, Level.long, Level.great)
-  for number in 1..=9999 {
+  for number in 1..=river_count {
     expect Watershed(number, level).quest.way_home.size == level.forks
   }
 }
