@@ -65,3 +65,5 @@ button:not(.primary):enabled:hover { background: #ffffff29 }
 .mingled button { flex: 1 }
 .sky { grid-area: sky; place-self: start end; display: flex; align-items: center; padding-block: 0.55rem }
 .sky small { display: block; color: #a9c6cf }
+
+dialog.help { max-width: min(32rem, 100vw - 1.5rem); background: #082733 }

@@ -3,12 +3,13 @@ import widgets/shortcuts { Command }
 import ./play
 import ./rules/river { Side }
 
-pub type Order = swim_up | drop_back | hint
+pub type Order = swim_up | drop_back | hint | help
 
 pub live commands = [
   Command { id: Order.swim_up, label: "Swim up the current she's in", keys: "up" },
   Command { id: Order.drop_back, label: "Drop back to the last fork", keys: "down" },
   Command { id: Order.hint, label: "Take a hint from her instinct", keys: "h" },
+  Command { id: Order.help, label: "Pause, and show this help", keys: "?" },
 ]
 
 var listener = shortcuts.Listener()
@@ -39,7 +40,18 @@ pub fn press_key(event: KeyEvent) {
     :swim_up => if play.current is some(side) { play.ascend(side) }
     :drop_back => play.drop_back()
     :hint => play.ask_instinct()
+    :help => show_help()
   }
+}
+
+pub fn show_help() {
+  let_go()
+  play.pause()
+}
+
+pub fn let_go() {
+  hold_arrows([])
+  release_pointer()
 }
 
 pub fn release_key(event: KeyEvent) {
@@ -56,7 +68,7 @@ fn hold_arrows(take sides: List<Side>) {
 task let_go_on_blur {
   loop {
     await Window.wait_for(["blur"])
-    hold_arrows([])
+    let_go()
   }
 }
 

@@ -67,7 +67,7 @@ test "a hint points the way, or says that she has passed it" {
   tab.click("Hint")
   expect prompt(tab) == "Something older than memory pulls her to the left."
   swim(tab, ["Swim up right"])
-  expect prompt(tab) == "Two waters meet. Drift left and right to taste them."
+  expect prompt(tab) == "Two waters meet. Drag, or hold ← and →, to drift across and taste each."
   tab.press("h")
   expect prompt(tab) == "She lost the trace at the last fork."
 }

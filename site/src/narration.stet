@@ -31,7 +31,7 @@ fn instinct(trip: Journey, quest: Quest) -> Text {
 }
 
 table at_fork(has_tasted_left: Bool, has_tasted_right: Bool) -> Str {
-  false | false => "Two waters meet. Drift left and right to taste them."
+  false | false => "Two waters meet. Drag, or hold ← and →, to drift across and taste each."
   true  | false => "Now drift across to the right."
   false | true  => "Now drift across to the left."
   true  | true  => "Which fills more of home's outlines? Swim up that one."

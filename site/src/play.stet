@@ -8,6 +8,7 @@ import ./rules/watershed { Level, RiverNumber, Watershed, river_count }
 pub var world = river_in_address()
 pub var run = Game(@world.quest, @world.number)
 pub var is_over = false
+pub var is_paused = false
 
 // How many times she has been sent back to sea after setting out.
 pub var restarts = 0
@@ -34,6 +35,7 @@ pub fn go_to_sea(number: RiverNumber, level: Level) {
   @world = Watershed(number, level)
   @run = Game(@world.quest, number)
   @is_over = false
+  @is_paused = false
   show_in_address()
 }
 
@@ -46,6 +48,8 @@ pub fn start() {
   show_in_address()
 }
 
+pub fn pause() { @is_paused = true }
+pub fn resume() { @is_paused = false }
 pub fn steer(steering: Steering) { @run.steer(steering) }
 pub fn ascend(side: Side) { @run.ascend(@world.quest, side) }
 pub fn ask_instinct() { @run.ask_instinct() }
@@ -59,7 +63,7 @@ pub fn advance(seconds: F64) {
 
 // She has a moment at home before the ending.
 task reveal_watershed {
-  run while @place == :at_home
+  run while @place == :at_home and not @is_paused
 
   await sleep(5s)
   @is_over = true

@@ -1,7 +1,9 @@
 // What's laid over the water while she swims.
 import icons { Icon }
 import ./blends { Blend, Strip }
+import ./controls
 import ./fork { CurrentCard }
+import ./help { Help }
 import ./narration
 import ./play
 
@@ -44,6 +46,7 @@ pub view Swimming() {
       </footer>
     </section>
   </div>
+  if play.is_paused { <Help/> }
 }
 
 view Sky() {
@@ -53,5 +56,8 @@ view Sky() {
       <p>{play.sky.label()}</p>
       if play.sky is :rain(_, land) { <small>"Streams rich in {land.name} run high."</small> }
     </div>
+    <button class="icon" aria-label="Pause and help" on.click={controls.show_help()}>
+      <Icon name={icons.circle_question_mark}/>
+    </button>
   </section>
 }

@@ -22,6 +22,9 @@ pub view Underwater() {
 }
 
 fn animate(canvas: HTMLCanvasElement) {
+  // The last game's canvas may have gone in the middle of a drag.
+  controls.let_go()
+
   pen = canvas.get_context("2d") else return
   var picture = Scene()
   var last_frame = await Window.next_frame()
@@ -29,7 +32,7 @@ fn animate(canvas: HTMLCanvasElement) {
     now = await Window.next_frame()
 
     // A hidden tab gets no frames, so a long gap counts as a short one.
-    seconds = min(now - last_frame, 500.0) / 1000.0
+    seconds = if play.is_paused { 0.0 } else { min(now - last_frame, 500.0) / 1000.0 }
     last_frame = now
     play.advance(seconds)
     picture.follow(play.world.quest, play.run, seconds)

@@ -1,0 +1,33 @@
+// How to play. The game is paused for as long as this is open.
+import widgets/dialog { Dialog }
+import widgets/shortcuts
+import ./controls
+import ./play
+
+pub view Help() {
+  <Dialog aria-label="How to play" class="help" on.close={play.resume()}>
+    <div class="stack">
+      <h2>"How to find home"</h2>
+      <p>
+        "At each fork, drift into both currents to taste them. Hold ← or →, drag across the water, "
+        "or press Taste."
+      </p>
+      <p>
+        "The outlines are what she remembers, and the bars are what she tastes. While she's on the "
+        "way home, the current that fills more of the outlines, all four together, is the right one. "
+        "What spills past an outline doesn't count."
+      </p>
+      <p>
+        "Rain can make the trace clearer or fainter, but never turns it the wrong way. If a fork is "
+        "too close to call, wait for the weather to change."
+      </p>
+      <shortcuts.Sheet commands={controls.commands}/>
+      <div class="row">
+        <button class="primary" autofocus on.click={play.resume()}>"Swim on"</button>
+        <button on.click={play.go_to_sea(play.world.number, play.world.level)}>
+          "Start over at sea"
+        </button>
+      </div>
+    </div>
+  </Dialog>
+}

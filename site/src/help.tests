@@ -1,0 +1,31 @@
+import test_tabs { css, wait }
+import ./steps { at_first_fork, at_sea }
+
+with test_tabs
+
+test "she waits while the help is open, and forgets a key that was let go behind it" {
+  set_time_limit(2m)
+  tab = at_sea()
+  tab.click("Swim in from the sea")
+  tab.key_down("left")
+  tab.press("?")
+  tab.key_up("left")
+  wait(8s)
+  expect tab.is_visible("How to find home") and tab.count(css(".current")) == 0
+  tab.press("escape")
+  wait(8s)
+  expect tab.count(css(".current")) == 2 and tab.count(css(".here")) == 0
+}
+
+test "starting over from the help gives a fresh game that isn't paused" {
+  set_time_limit(2m)
+  tab = at_first_fork()
+  tab.click("Taste left")
+  wait(2s)
+  expect not tab.is_visible("Taste left")
+  tab.click("Pause and help")
+  tab.click("Start over at sea")
+  tab.click("Swim in from the sea")
+  wait(8s)
+  expect tab.is_visible("Taste left")
+}
