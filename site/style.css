@@ -67,3 +67,34 @@ button:not(.primary):enabled:hover { background: #ffffff29 }
 .sky small { display: block; color: #a9c6cf }
 
 dialog.help { max-width: min(32rem, 100vw - 1.5rem); background: #082733 }
+
+/* On a phone, the two currents stand side by side, above the water that they make together. */
+@media (max-width: 62rem) {
+  .swimming {
+    grid-template:
+      "memory sky" auto
+      "prompt prompt" 1fr
+      "left right" auto
+      "mingled mingled" auto / minmax(0, 1fr) minmax(0, 1fr);
+  }
+  .mingled { width: 100% }
+}
+
+@media (max-width: 40rem), (max-height: 34rem) {
+  .swimming { gap: 0.4rem; padding: 0.5rem; font-size: 0.8rem }
+  .swimming .panel { gap: 0.35rem; padding: 0.45rem 0.55rem }
+  .swimming h2 { font-size: 1.15em }
+  .swimming button { padding-inline: 0.5rem; font-size: inherit }
+  .current button svg, .sky small { display: none }
+  .current > footer { flex-wrap: nowrap }
+  .likeness { font-size: 0.9em; line-height: 1.1 }
+  .prompt { padding: 0.3rem 0.8rem; font-size: 1.2em }
+}
+
+@media (max-height: 34rem) and (orientation: landscape) {
+  .swimming {
+    grid-template:
+      "memory prompt sky" 1fr
+      "left mingled right" auto / minmax(0, 1fr) minmax(0, 1fr) minmax(0, 1fr);
+  }
+}

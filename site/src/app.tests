@@ -32,3 +32,17 @@ test "at home, her eggs glow in the gravel" {
   wait(2s)
   expect tab.color_at(css(".underwater"), 640.0, 575.0).r > 190
 }
+
+test "on a phone, each panel fits the screen, and a finger steers her" {
+  set_time_limit(2m)
+  tab = at_first_fork()
+  (width, height) = each((360, 700), (740, 360))
+  tab.resize(width, height)
+  tab.finger_down(css(".underwater"), 100.0, 0.42 * F64(height))
+  tab.finger_up()
+  wait(3s)
+  expect tab.is_visible("64% like home")
+  for box in tab.bounding_boxes(css(".panel, button")) {
+    expect box.x >= 0.0 and box.x + box.width <= F64(width) and box.y + box.height <= F64(height)
+  }
+}

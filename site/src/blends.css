@@ -19,7 +19,7 @@ b { color: var(--foreground); font-weight: 500; font-variant-numeric: tabular-nu
 
 .comparison { display: grid; gap: 0.3rem }
 .comparison li { display: grid; grid-template-columns: 2.9em 1fr 2.4em; align-items: center; gap: 0.3em }
-.track { position: relative; height: 1.1rem; border-radius: 3px; background: #ffffff0d }
+.track { position: relative; overflow: hidden; height: 1.1rem; border-radius: 3px; background: #ffffff0d }
 .track span { position: absolute; inset: 0 auto 0 0; border-radius: 3px }
 .sampled { opacity: 0.35 }
 .track .sampled, .track .shared { inset-block: 4px; background: currentcolor; transition: width 0.8s ease-out }

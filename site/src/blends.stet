@@ -36,6 +36,9 @@ pub view Blend(taste: Taste) {
 // A bar for each flavor of a sample, laid over the outline of how much of it she remembers.
 // The part inside the outline is brighter, and those parts add up to the likeness.
 pub view Comparison(sample: Taste?, memory: Taste) {
+  // The bars are cut off a little past the longest outline, which leaves more room to compare them.
+  longest = min(100, 12 + (Flavor.all.map(flavor => memory.percent(flavor)).max() else 0))
+
   <ul class="comparison">
     for flavor in Flavor.all {
       tint = color.of_flavor(flavor)
@@ -43,9 +46,14 @@ pub view Comparison(sample: Taste?, memory: Taste) {
       <li style.color="rgb({tint.r} {tint.g} {tint.b})">
         "{flavor.label} "
         <span class="track">
-          <span class="remembered" style.width="{memory.percent(flavor)}%"></span>
-          <span class="sampled" style.width="{percent else 0}%"></span>
-          <span class="shared" style.width="{min(percent else 0, memory.percent(flavor))}%"></span>
+          <span class="scale" style.width="{10_000 / longest}%">
+            <span class="remembered" style.width="{memory.percent(flavor)}%"></span>
+            <span class="sampled" style.width="{percent else 0}%"></span>
+            <span
+              class="shared"
+              style.width="{min(percent else 0, memory.percent(flavor))}%"
+            ></span>
+          </span>
         </span>
         <b>
           if percent is some(known) { "{known}%" } else { "?" }

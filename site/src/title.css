@@ -20,3 +20,8 @@ section { display: grid; align-content: space-between; gap: 0.7rem; max-width: 2
 .about { min-height: 2lh; color: #cfe2e7 }
 footer { display: flex; flex-wrap: wrap; gap: 0.5rem }
 footer button { flex: auto; min-height: 2.6rem }
+
+@media (max-width: 40rem), (max-height: 34rem) {
+  .title { padding-block: 5dvh 0.8rem }
+  .panel { gap: 0.7rem 1.5rem; padding: 0.8rem; font-size: 0.85rem }
+}
