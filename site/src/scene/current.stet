@@ -51,10 +51,12 @@ fn flavor_of_ribbon(taste: Taste, number: F64) -> Flavor {
   :pine
 }
 
-// Midway along each reach, the ribbons of the fork above give way to those of the fork below.
+// Midway along each reach, the ribbons of the fork above give way to those of the fork below. A
+// stream has no fork above, so its ribbons begin at its spring.
 fn Current.strength(self, z: F64) -> F64 {
   along = z - @source.start
-  ramp(along, 20.0, 10.0) * ramp(along + channel.length, 10.0, 20.0)
+  rising = if @source.branches is none { ramp(along, 37.0, 35.0) } else { ramp(along, 20.0, 10.0) }
+  rising * ramp(along + channel.length, 10.0, 20.0)
 }
 
 // A current keeps to its own side of the pool, and then spreads across the river.
