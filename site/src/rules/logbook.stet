@@ -31,8 +31,7 @@ pub table Verdict | label: Str {
   astray          | "Astray"
 }
 
-// `fork` counts from the sea. `taken` and `passed` are how like home the two currents were just
-// then.
+// `fork` counts from the sea. `taken` and `passed` are how like home the two currents were then.
 pub data Choice {
   fork: Int,
   side: Side,

@@ -16,8 +16,7 @@ pub data Spring { dry_flow: Int, taste: Taste } where dry_flow > 0
 
 pub type Source = spring(Spring) | fork(left: Reach, right: Reach)
 
-// A stretch of river, with everything upstream of it. Its ends are places on the map, in
-// kilometers.
+// A stretch of river, with everything upstream of it. Its ends are on the map, in kilometers.
 pub data Reach { source: Source, name: Text = "", mouth: Point = Point {}, head: Point = Point {} }
 
 // The flow below a fork is exactly the sum of the flows above it.

@@ -61,6 +61,8 @@ fn Ground.grow(edit self, area: Basin, springs: Int, inherited: Text?) -> Reach 
   lean = 0.15 + 0.7 * @rng.float()
   on_right = (lean * F64(springs)).round().to_int_clamped(1, max(1, springs - 1))
   right_share = if springs == 1 { 0.5 } else { F64(on_right) / F64(springs) }
+
+  // A reach with many springs forks early, to leave room for them.
   along = (0.6 + 0.3 * @rng.float()) / F64(springs).pow(0.55)
   (left_area, right_area) = area.divide(right_share, along)
   head = left_area.outlet
@@ -71,13 +73,10 @@ fn Ground.grow(edit self, area: Basin, springs: Int, inherited: Text?) -> Reach 
   }
 
   (on_left, upstream) = (springs - on_right, head - area.outlet)
-  left =
-    @grow(left_area.upstream_part(upstream), on_left, if on_left >= on_right { name } else { none })
-  right = @grow(
-    right_area.upstream_part(upstream),
-    on_right,
-    if on_left < on_right { name } else { none },
-  )
+  left_name = if on_left >= on_right { some(name) } else { none }
+  right_name = if on_left < on_right { some(name) } else { none }
+  left = @grow(left_area.upstream_part(upstream), on_left, left_name)
+  right = @grow(right_area.upstream_part(upstream), on_right, right_name)
   Reach { name, mouth: area.outlet, head, source: :fork(left, right) }
 }
 

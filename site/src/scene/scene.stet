@@ -5,7 +5,7 @@ import ../rules/channel { Channel }
 import ../rules/easing { approach, ramp }
 import ../rules/game { Game, channel_at }
 import ../rules/homing { Quest }
-import ../rules/weather { Rain }
+import ../rules/weather { Rain, Weather }
 import ./camera { Camera }
 import ./life
 import ./light
@@ -37,16 +37,16 @@ pub fn Scene.follow(edit self, quest: Quest, run: Game, seconds: F64) {
   stain = color.of_taste(run.journey.reach(quest).taste(run.sky()))
   haze = sea.toward(fresh_water.toward(stain, 0.16), ramp(run.salmon.z, -10.0, 20.0))
   @haze = @haze.toward(haze * (1.0 - 0.35 * @rain), approach(0.0, 1.0, 1.5, seconds))
-  rain = if run.sky() is :rain(falling, _) {
-    F64(falling.swell) / F64(Rain.downpour.swell)
-  } else {
-    0.0
-  }
-
-  @rain = approach(@rain, rain, 0.8, seconds)
+  @rain = approach(@rain, heaviness(run.sky()), 0.8, seconds)
   @carried += current_speed * (1.0 + @rain) * seconds
   @eggs_laid = if run.place == :at_home { approach(@eggs_laid, 1.0, 0.7, seconds) } else { 0.0 }
   @time += seconds
+}
+
+// From 0 when it's dry to 1 in a downpour.
+fn heaviness(sky: Weather) -> F64 {
+  :rain(falling, _) = sky else return 0.0
+  F64(falling.swell) / F64(Rain.downpour.swell)
 }
 
 // The view follows her, but stays off the banks on a bend. In a pool it leans toward the middle, to
