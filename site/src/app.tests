@@ -46,3 +46,8 @@ test "on a phone, each panel fits the screen, and a finger steers her" {
     expect box.x >= 0.0 and box.x + box.width <= F64(width) and box.y + box.height <= F64(height)
   }
 }
+
+test "nothing that's pressed at a fork breaks the page" {
+  set_time_limit(3m)
+  at_first_fork().run_random_steps(30)
+}

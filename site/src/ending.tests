@@ -54,4 +54,7 @@ test "the map has her trail on the streams that she swam, and on no others" {
   side = tab.bounding_box(css(".chart")).width
   home = tab.color_at(css(".chart"), side * (0.5 - 4.67 / 17.92), side * (0.93 - 12.42 / 17.92))
   expect (home.r, home.g, home.b) == (255, 226, 170)
+
+  tab.click("Try a bigger river")
+  expect tab.has_text(css(".about"), "has 20 streams")
 }

@@ -1,4 +1,5 @@
 import ./samples { small_quest }
+import ./taste { likeness }
 import ./watershed { Level, RiverNumber, Watershed }
 
 fn pass(edit game: Game, quest: Quest, tenths: Int) {
@@ -89,4 +90,23 @@ test "however she's steered, she moves without jumps and reaches a pool" (
   pass(edit game, quest, 200)
   banks = channel_at(quest.river, game.journey.turns).banks(game.salmon.z)
   expect game.place != :under_way and banks.left < game.salmon.x < banks.right
+}
+
+test "a player who picks by the tastes shown gets home, however long they dawdle" (
+  number: RiverNumber,
+  level: Level,
+  dawdle: u8,
+) {
+  quest = Watershed(number, level).quest
+  var game = at_first_fork(quest)
+  while game.place == :at_fork {
+    :fork(first, second) = game.journey.reach(quest).source else panic("she isn't at a fork")
+    left = likeness(first.taste(game.sky()), quest.home.taste)
+    right = likeness(second.taste(game.sky()), quest.home.taste)
+    expect (left - right).abs() >= level.margin
+    game.ascend(quest, if left > right { :left } else { :right })
+    pass(edit game, quest, 90 + Int(dawdle))
+  }
+
+  expect game.place == :at_home
 }
