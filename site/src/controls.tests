@@ -56,3 +56,13 @@ test "a press on the water before the start doesn't steer her later" {
   wait(8s)
   expect tab.count(css(".current")) == 2 and current(tab) == ""
 }
+
+test "an up arrow that has been down all along doesn't choose for her" {
+  set_time_limit(2m)
+  tab = at_first_fork()
+  tab.key_down("up")
+  tab.click("Taste left")
+  wait(2s)
+  tab.key_repeat("up")
+  expect current(tab) == "River Brora"
+}

@@ -28,3 +28,12 @@ test "on a long river, the player has to judge the likeness" {
   expect tab.texts(css(".left b")).all(text => text.ends_with("%"))
   expect tab.count(css(".likeness")) == 0
 }
+
+test "the drop gives each flavor its share of the circle" {
+  tab = at_sea()
+  for (nth, share, start) in [(1, 4, 0), (2, 6, 4), (3, 5, 10), (4, 85, 15)] {
+    arc = css(".drop circle:nth-of-type({nth})")
+    expect tab.attribute(arc, "stroke-dasharray") == "{share} 100"
+    expect tab.attribute(arc, "stroke-dashoffset") == "{-start}"
+  }
+}
