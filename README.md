@@ -44,7 +44,7 @@ These are **proved**, for any river whose numbers don't overflow. One that did w
   weather. The brief doesn't say what "told apart" means. Here it means that the homeward current's
   likeness, from those whole percents, beats the other's by at least 3 points, and that at least 2% of
   that current is home's own water.
-- So a salmon who always takes the likelier current gets home, however the weather changes.
+- So a salmon who always takes the current with more likeness gets home, however the weather changes.
 - The advice for a place names the next turn toward home, or else the number of forks back to the
   first wrong one. Putting it into words is only tested.
 
