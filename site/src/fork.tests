@@ -57,8 +57,10 @@ test "rain changes the flows, and a sample that she took before it" {
   expect tab.is_visible("Clear skies")
   wait(31s)
   expect tab.is_visible("A downpour on the chalk downs")
-  expect tab.is_visible("2,659 + 3,030 = 5,689 L/s")
+  expect tab.texts(css(".flow-rate")) == ["2,659 L/s", "3,030 L/s", "2,659 + 3,030 = 5,689 L/s"]
   expect tab.texts(css(".left b")) == ["11%", "24%", "20%", "45%"]
+  expect tab.texts(css(".likeness")) == ["60% like home"]
+  expect tab.name_of(css(".strip")) == "Peat 23%, Chalk 21%, Iron 24%, Pine 32%"
 }
 
 test "a hint points the way, or says that she has passed it" {

@@ -1,9 +1,5 @@
+import ./bucket { Bucket, reaches_of }
 import ./weather { Weather }
-
-fn reaches_of(reach: Reach) -> List<Reach> {
-  :fork(left, right) = reach.source else return [reach]
-  [reach] + reaches_of(left) + reaches_of(right)
-}
 
 test "a river has its level's springs and forks, and no name twice" (
   number: RiverNumber,
@@ -39,25 +35,11 @@ test "on the map, branches go on upstream, on their own sides, and never cross" 
   }
 }
 
-// This pours all the springs into one bucket, in floats, and so shares no code with the game's
-// mixing.
-fn bucket(reach: Reach, sky: Weather, flavor: Flavor) -> (Int, F64) {
-  var flow = 0, flavored = 0.0
-  for part in reaches_of(reach) {
-    :spring(spring) = part.source else continue
-    liters = sky.swollen(spring.dry_flow, spring.taste)
-    flow += liters
-    flavored += F64(liters) * F64(spring.taste.percent(flavor))
-  }
-
-  (flow, flavored / F64(flow))
-}
-
-test "every reach is the sum of its springs" (number: RiverNumber, sky: Weather, flavor: Flavor) {
-  for reach in reaches_of(Watershed(number, :small).quest.river) {
-    (flow, percent) = bucket(reach, sky, flavor)
-    expect reach.water(sky).flow == flow
-    expect (F64(reach.taste(sky).percent(flavor)) - percent).abs() < 1.0
+test "every reach is the sum of its springs" (number: RiverNumber, level: Level, sky: Weather) {
+  for reach in reaches_of(Watershed(number, level).quest.river) {
+    poured = Bucket(reach, sky)
+    expect reach.water(sky).flow == poured.flow
+    expect poured.tastes_of(Flavor.all.map(flavor => Int(reach.taste(sky).percent(flavor))))
   }
 }
 
