@@ -15,6 +15,27 @@ test "the address brings back the river that was chosen" {
   expect second != first and tab.texts(css(".memory li")) == second
 }
 
+test "a friend's address gives the river and the home that it always has" {
+  set_time_limit(2m)
+  (address, about, home) = each(
+    ("/?river=9999&size=small", "The River Garry has 9 streams.", "6% 40% 7% 47%"),
+    ("/?river=4321&size=long", "The River Findhorn has 20 streams.", "3% 20% 26% 51%"),
+    ("/?river=9999&size=great", "The River Calder has 34 streams.", "3% 35% 34% 28%"),
+  )
+  tab = open_tab(address)
+  expect tab.has_text(css(".about"), about) and tab.texts(css(".memory b")).join(" ") == home
+}
+
+test "a river that was picked at random is in the address once she sets out" {
+  set_time_limit(2m)
+  tab = open_tab("/")
+  tab.set_frame_rate(2)
+  home = tab.texts(css(".memory b"))
+  tab.click("Swim in from the sea")
+  expect tab.address().starts_with("/?river=") and tab.address().ends_with("&size=small")
+  expect open_tab(tab.address(), browser: "friend").texts(css(".memory b")) == home
+}
+
 test "an address that makes no sense still gives a river" {
   tab = open_tab(each("/?river=0&size=huge", "/?river=99999999999999999999999"))
   expect tab.has_text(css(".about"), "has 9 streams")

@@ -1,4 +1,4 @@
-import ./samples { small_quest }
+import ./samples { promised_lead, small_quest }
 import ./taste { likeness }
 import ./watershed { Level, RiverNumber, Watershed }
 
@@ -103,7 +103,7 @@ test "a player who picks by the tastes shown gets home, however long they dawdle
     :fork(first, second) = game.journey.reach(quest).source else panic("she isn't at a fork")
     left = likeness(first.taste(game.sky()), quest.home.taste)
     right = likeness(second.taste(game.sky()), quest.home.taste)
-    expect (left - right).abs() >= level.margin
+    expect (left - right).abs() >= promised_lead(level)
     game.ascend(quest, if left > right { :left } else { :right })
     pass(edit game, quest, 90 + Int(dawdle))
   }

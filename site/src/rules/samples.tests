@@ -1,8 +1,9 @@
-// A river that's small enough to work out by hand.
+// A river that's small enough to work out by hand, and other figures that tests share.
 import ./homing { Quest }
 import ./point { Point }
 import ./river { Reach, Spring }
 import ./taste { Taste }
+import ./watershed { Level }
 
 pub const bog = Taste { peat: 80, chalk: 0, iron: 20, pine: 0 }
 pub const downs = Taste { peat: 0, chalk: 60, iron: 0, pine: 40 }
@@ -25,4 +26,11 @@ pub fn small_river() -> Reach {
 // Home is Bog Burn.
 pub fn small_quest() -> Quest {
   homing.choose_home(small_river(), [:right, :left], 10) else panic("Bog Burn was refused")
+}
+
+// The leads that README.md promises. They mustn't be read from Level, since they check it.
+pub table promised_lead(level: Level) -> Int {
+  :small => 10
+  :long  => 6
+  :great => 3
 }

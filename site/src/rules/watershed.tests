@@ -1,5 +1,14 @@
+import crc
 import ./bucket { Bucket, reaches_of }
+import ./samples { promised_lead }
 import ./weather { Weather }
+
+// These are written out again, so that a slip in Level's own table is noticed.
+table springs_and_forks(level: Level) -> (Int, Int) {
+  :small => (9, 3)
+  :long  => (20, 5)
+  :great => (34, 6)
+}
 
 test "a river has its level's springs and forks, and no name twice" (
   number: RiverNumber,
@@ -8,6 +17,7 @@ test "a river has its level's springs and forks, and no name twice" (
   quest = Watershed(number, level).quest
   streams = reaches_of(quest.river).filter(reach => reach.source is :spring(_))
   expect streams.size == level.springs and quest.way_home.size == level.forks
+  expect (streams.size, quest.way_home.size) == springs_and_forks(level)
   expect Set.of(streams.map(stream => stream.name)).size == level.springs
 }
 
@@ -23,8 +33,9 @@ fn straddles(a: Reach, b: Reach) -> Bool {
 
 test "on the map, branches go on upstream, on their own sides, and never cross" (
   number: RiverNumber,
+  level: Level,
 ) {
-  reaches = reaches_of(Watershed(number, :long).quest.river)
+  reaches = reaches_of(Watershed(number, level).quest.river)
   for reach in reaches {
     expect not reaches.any(other => straddles(reach, other) and straddles(other, reach))
     :fork(left, right) = reach.source else continue
@@ -43,12 +54,44 @@ test "every reach is the sum of its springs" (number: RiverNumber, level: Level,
   }
 }
 
+fn in_meters(at: Point) -> Text {
+  "{(1000.0 * at.x).round().to_int_clamped()},{(1000.0 * at.y).round().to_int_clamped()}"
+}
+
+// All that a player could notice about a watershed.
+fn describe(world: Watershed) -> Text {
+  var text = world.quest.way_home.map(side => side.name).join(" ")
+  for land in world.lands { text.add(" {land.flavor.name} at {in_meters(land.center)}") }
+  for reach in reaches_of(world.quest.river) {
+    text.add("\n{reach.name} from {in_meters(reach.mouth)} to {in_meters(reach.head)}")
+    :spring(spring) = reach.source else continue
+    text.add(" gives {spring.dry_flow}")
+    for flavor in Flavor.all { text.add(" {spring.taste.percent(flavor)}%") }
+  }
+
+  text
+}
+
+// Of the descriptions of all the rivers of one size. If one of these changes, then so has a river
+// whose address people may have shared.
+table checksum(level: Level) -> u32 {
+  :small => 88967158
+  :long  => 329561920
+  :great => 2492296656
+}
+
 // Nothing proves that the search for a fair river ends, so this tries every one that can be asked
-// for.
-test "every river number finds a home" {
+// for. A quest is proved to keep its margin at every fork, in every weather.
+test "every river number finds a home with the promised lead, on the river that it always gave" {
   set_time_limit(5m)
   level = each(Level.small, Level.long, Level.great)
+  var sum: u32 = 0
   for number in 1..=river_count {
-    expect Watershed(number, level).quest.way_home.size == level.forks
+    world = Watershed(number, level)
+    expect world.quest.way_home.size == level.forks
+    expect world.quest.margin >= promised_lead(level)
+    sum = crc.crc32(sum, describe(world))
   }
+
+  expect sum == checksum(level)
 }
