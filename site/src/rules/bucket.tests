@@ -29,7 +29,9 @@ pub fn Bucket.new(reach: Reach, sky: Weather) -> Bucket {
     }
 
     flow += liters
-    for i, flavor in Flavor.all { flavored[i] += F64(liters) * F64(spring.taste.percent(flavor)) }
+    for i, flavor in Flavor.all {
+      flavored[i] += F64(liters) * F64(spring.taste.percent(flavor))
+    }
   }
 
   Bucket { flow, percents: flavored.map(amount => amount / F64(flow)) }

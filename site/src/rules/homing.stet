@@ -1,5 +1,5 @@
 // Which streams may be home. A Quest can only be made here, so no game has an unfair one.
-import ./river { Reach, Side, Spring, flow_of, shown_of }
+import ./river { Reach, Side, Spring, flow_of, shown_of, spring_after }
 import ./taste { Flavor, Taste, likeness }
 import ./weather { Rain, Weather, flow_in }
 
@@ -17,6 +17,7 @@ pub type Quest {
   pub readonly margin: Margin,
 }
   claim is_traceable(@river, @way_home, @home, @margin)
+  claim spring_after(@river, @way_home) == @home
 
 // These turns end at `home`, and its trace can be told apart at each fork, in every weather.
 spec fn is_traceable(reach: Reach, turns: [Side], home: Spring, margin: Margin) -> Bool {
@@ -59,10 +60,27 @@ spec fn resemblance(reach: Reach, sky: Weather, memory: Taste) -> Int {
 // Makes the stream at the end of these turns home, if it can be traced from the sea.
 pub fn choose_home(whole_river: Reach, turns: [Side], margin: Margin) -> Quest? {
   claim if result is some(quest) { quest.way_home == turns and quest.margin == margin }
+  claim if result is some(quest) { identical(quest.river, whole_river) }
+  claim (result is not none) == any home: Spring { is_traceable(whole_river, turns, home, margin) }
+
+  prove every home: Spring {
+    if is_traceable(whole_river, turns, home, margin) { spring_after(whole_river, turns) == home }
+  } by {
+    trace_ends_at_home(whole_river, turns, home, margin)
+  }
 
   :spring(home) = (try whole_river.follow(turns)).source else return none
   if not can_trace(whole_river, turns, home, margin) { return none }
   Quest { river: whole_river, way_home: turns, home, margin }
+}
+
+proof fn trace_ends_at_home(reach: Reach, turns: [Side], home: Spring, margin: Margin) {
+  claim if is_traceable(reach, turns, home, margin) { spring_after(reach, turns) == home }
+
+  if reach.source is :fork(left, right) and not turns.is_empty() {
+    trace_ends_at_home(left, turns[1..], home, margin)
+    trace_ends_at_home(right, turns[1..], home, margin)
+  }
 }
 
 fn can_trace(reach: Reach, turns: [Side], home: Spring, margin: Margin) -> Bool {

@@ -62,7 +62,27 @@ pub fn Reach.taste(self, sky: Weather) -> Taste {
 }
 
 // The reach that these turns lead to, unless they go on past a spring.
+pub spec fn reach_after(reach: Reach, turns: [Side]) -> Reach? {
+  if turns.is_empty() { return reach }
+  reach_after(try branch_of(reach, turns[0]), turns[1..])
+}
+
+pub spec fn branch_of(reach: Reach, side: Side) -> Reach? {
+  :fork(left, right) = reach.source else return none
+  if side == :left { left } else { right }
+}
+
+pub spec fn stays_in(reach: Reach, turns: [Side]) -> Bool { reach_after(reach, turns) is not none }
+
+// The spring that these turns end at, if they do.
+pub spec fn spring_after(reach: Reach, turns: [Side]) -> Spring? {
+  :spring(spring) = (try reach_after(reach, turns)).source else return none
+  spring
+}
+
 pub fn Reach.follow(self, turns: [Side]) -> read Reach? {
+  claim identical(result, reach_after(self, turns))
+
   turn = turns.first() else return self
   :fork(left, right) = @source else return none
   if turn == :left { left.follow(turns[1..]) } else { right.follow(turns[1..]) }
