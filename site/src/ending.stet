@@ -36,7 +36,7 @@ pub view Ending() {
       <Totals/>
       <WhatNext/>
       <ol>
-        for i, choice in logbook.choices(play.journey, @quest) key i { <Entry choice={choice}/> }
+        for i, choice in logbook.choices(play.journey) key i { <Entry choice={choice}/> }
       </ol>
     </section>
   </div>
@@ -60,10 +60,10 @@ view Totals() {
 
   <dl>
     <div>
-      <dt>"Swum"</dt><dd>"{logbook.kilometers(play.journey, play.world.quest).to_fixed(1)} km"</dd>
+      <dt>"Swum"</dt><dd>"{logbook.kilometers(play.journey).to_fixed(1)} km"</dd>
     </div>
     <div>
-      <dt>"Wrong turns"</dt><dd>"{logbook.wrong_turns(play.journey, play.world.quest)}"</dd>
+      <dt>"Wrong turns"</dt><dd>"{logbook.wrong_turns(play.journey)}"</dd>
     </div>
     <div><dt>"Hints"</dt><dd>"{play.journey.hints()}"</dd></div>
     <div><dt>"Time"</dt><dd>"{seconds / 60}:{(seconds % 60).zero_pad(2)}"</dd></div>

@@ -1,12 +1,11 @@
 // The words that tell the player where she is, and what to do next.
 import ./rules/game { Place }
-import ./rules/homing { Quest }
 import ./rules/journey { Journey }
 import ./rules/river { Reach }
 import ./rules/weather { Weather }
 
-pub fn prompt(place: Place, trip: Journey, quest: Quest) -> Text {
-  name = trip.reach(quest).name
+pub fn prompt(place: Place, trip: Journey) -> Text {
+  name = trip.reach().name
   match place {
     :at_sea => ""
     :under_way => match trip.moves.last()?.is_upstream {
@@ -14,15 +13,15 @@ pub fn prompt(place: Place, trip: Journey, quest: Quest) -> Text {
       some(true) => "She swims on up the {name}."
       some(false) => "She lets the river carry her back."
     }
-    :at_fork if trip.has_asked_here() => instinct(trip, quest)
+    :at_fork if trip.has_asked_here() => instinct(trip)
     :at_fork => at_fork(trip.has_tasted(:left), trip.has_tasted(:right))
-    :at_wrong_spring => "The {name} ends here, and it isn't home. {instinct(trip, quest)}"
+    :at_wrong_spring => "The {name} ends here, and it isn't home. {instinct(trip)}"
     :at_home => "This is the water. She is home."
   }
 }
 
-fn instinct(trip: Journey, quest: Quest) -> Text {
-  match journey.advise(trip.turns, quest.way_home) {
+fn instinct(trip: Journey) -> Text {
+  match journey.advise(trip.turns, trip.quest.way_home) {
     :go(side) => "Something older than memory pulls her to the {side.name}."
     :go_back(1) => "She lost the trace at the last fork."
     :go_back(forks) => "She lost the trace {forks} forks back."

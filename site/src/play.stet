@@ -10,6 +10,9 @@ pub var run = Game(@world.quest, @world.number)
 pub var is_over = false
 pub var is_paused = false
 
+// The panels and the map show the river that she's swimming.
+tested claim @run.journey.quest == @world.quest
+
 // How many times she has been sent back to sea after setting out.
 pub var restarts = 0
 
@@ -51,14 +54,14 @@ pub fn start() {
 pub fn pause() { @is_paused = true }
 pub fn resume() { @is_paused = false }
 pub fn steer(steering: Steering) { @run.steer(steering) }
-pub fn ascend(side: Side) { @run.ascend(@world.quest, side) }
+pub fn ascend(side: Side) { @run.ascend(side) }
 pub fn ask_instinct() { @run.ask_instinct() }
-pub fn drop_back() { @run.drop_back(@world.quest) }
+pub fn drop_back() { @run.drop_back() }
 
 // A slow frame is played in short steps, so that she swims the same way on any screen.
 pub fn advance(seconds: F64) {
   steps = (seconds / 0.04).ceil().to_int_clamped(1, 100)
-  for _ in 0..steps { @run.advance(@world.quest, seconds / F64(steps)) }
+  for _ in 0..steps { @run.advance(seconds / F64(steps)) }
 }
 
 // She has a moment at home before the ending.

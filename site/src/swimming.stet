@@ -8,16 +8,14 @@ import ./narration
 import ./play
 
 pub view Swimming() {
-  live reach = play.journey.reach(play.world.quest)
+  live reach = play.journey.reach()
 
   <div class="swimming">
     <section class="panel memory">
       <h2>"Home"</h2>
       <Blend taste={play.world.quest.home.taste}/>
     </section>
-    <p class="prompt" role="status">
-      {narration.prompt(play.place, play.journey, play.world.quest)}
-    </p>
+    <p class="prompt" role="status">{narration.prompt(play.place, play.journey)}</p>
     <Sky/>
     if play.place == :at_fork and @reach.source is :fork(left, right) {
       <CurrentCard side={:left} branch={left}/>

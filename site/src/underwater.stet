@@ -35,9 +35,9 @@ fn animate(canvas: HTMLCanvasElement) {
     seconds = if play.is_paused { 0.0 } else { min(now - last_frame, 500.0) / 1000.0 }
     last_frame = now
     play.advance(seconds)
-    picture.follow(play.world.quest, play.run, seconds)
+    picture.follow(play.run, seconds)
     (width, height) = fit_window(canvas)
-    picture.paint(Brush { pen }, width, height, play.world.quest, play.run)
+    picture.paint(Brush { pen }, width, height, play.run)
   }
 }
 

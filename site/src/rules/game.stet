@@ -12,7 +12,7 @@ const seconds_to_taste = 0.9
 pub type Place = at_sea | under_way | at_fork | at_wrong_spring | at_home
 
 pub type Game {
-  pub readonly journey: Journey = Journey(),
+  pub readonly journey: Journey,
   pub readonly salmon: Swimmer,
   pub readonly place: Place = :at_sea,
   pub readonly seconds: F64 = 0.0,
@@ -23,7 +23,8 @@ pub type Game {
 }
 
 pub fn Game.new(quest: Quest, river_number: Int) -> Game {
-  Game { salmon: swimmer.at_sea(channel.from_the_sea(quest.river)), river_number }
+  salmon = swimmer.at_sea(channel.from_the_sea(quest.river))
+  Game { journey: Journey(quest), salmon, river_number }
 }
 
 pub fn Game.sky(self) -> Weather { weather.forecast(@river_number, @seconds.to_int_clamped()) }
@@ -36,10 +37,10 @@ pub fn Game.steer(edit self, steering: Steering) {
   if @place != :at_sea { @salmon.steering = steering }
 }
 
-pub fn Game.ascend(edit self, quest: Quest, side: Side) {
-  if @place == :at_fork and @journey.ascend(quest, side, @sky()) {
+pub fn Game.ascend(edit self, side: Side) {
+  if @place == :at_fork and @journey.ascend(side, @sky()) {
     @route = @journey.turns
-    @set_off(passage_into(quest.river, @route, is_upstream: true))
+    @set_off(passage_into(@journey.quest.river, @route, is_upstream: true))
   }
 }
 
@@ -51,11 +52,11 @@ pub fn Game.can_drop_back(self) -> Bool {
   @place is :at_fork | :at_wrong_spring and not @journey.turns.is_empty()
 }
 
-pub fn Game.drop_back(edit self, quest: Quest) {
+pub fn Game.drop_back(edit self) {
   if not @can_drop_back() { return }
   @route = @journey.turns
   if @journey.drop_back(@sky()) {
-    @set_off(passage_into(quest.river, @route, is_upstream: false))
+    @set_off(passage_into(@journey.quest.river, @route, is_upstream: false))
   }
 }
 
@@ -78,13 +79,13 @@ pub fn channel_at(whole_river: Reach, turns: [Side]) -> Channel {
   found
 }
 
-pub fn Game.advance(edit self, quest: Quest, seconds: F64) {
+pub fn Game.advance(edit self, seconds: F64) {
   if @place == :at_sea { return @salmon.idle(seconds) }
   was_in = @salmon.current()
   @salmon.swim(seconds)
   if @place == :at_home { return }
   @seconds += seconds
-  if @place == :under_way and @salmon.is_in_pool() { @place = @place_reached(quest) }
+  if @place == :under_way and @salmon.is_in_pool() { @place = @place_reached() }
   side = @salmon.current() else return
   @seconds_in_current = if was_in == side { @seconds_in_current + seconds } else { 0.0 }
   if @seconds_in_current >= seconds_to_taste and not @journey.has_tasted(side) {
@@ -92,7 +93,7 @@ pub fn Game.advance(edit self, quest: Quest, seconds: F64) {
   }
 }
 
-fn Game.place_reached(self, quest: Quest) -> Place {
-  if @journey.turns == quest.way_home { return :at_home }
-  if @journey.reach(quest).source is :spring(_) { :at_wrong_spring } else { :at_fork }
+fn Game.place_reached(self) -> Place {
+  if @journey.turns == @journey.quest.way_home { return :at_home }
+  if @journey.reach().source is :spring(_) { :at_wrong_spring } else { :at_fork }
 }

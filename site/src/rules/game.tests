@@ -2,20 +2,20 @@ import ./samples { promised_lead, small_quest }
 import ./taste { likeness }
 import ./watershed { Level, RiverNumber, Watershed }
 
-fn pass(edit game: Game, quest: Quest, tenths: Int) {
-  for _ in 0..tenths { game.advance(quest, 0.1) }
+fn pass(edit game: Game, tenths: Int) {
+  for _ in 0..tenths { game.advance(0.1) }
 }
 
 fn at_first_fork(quest: Quest) -> Game {
   var game = Game(quest, 1)
   game.start()
-  pass(edit game, quest, 90)
+  pass(edit game, 90)
   game
 }
 
 test "she waits at sea, with the clock stopped, until the game starts" {
   var game = Game(small_quest(), 1)
-  pass(edit game, small_quest(), 90)
+  pass(edit game, 90)
   expect game.place == :at_sea and game.seconds == 0.0
 }
 
@@ -28,37 +28,36 @@ test "she stops between the currents, and tastes only the one she drifts into" (
   var game = at_first_fork(quest)
   expect game.place == :at_fork and game.salmon.current() is none
   game.steer(:held(side))
-  pass(edit game, quest, 6)
+  pass(edit game, 6)
   expect game.salmon.current() == side and not game.journey.has_tasted(side)
-  pass(edit game, quest, 10)
+  pass(edit game, 10)
   expect game.journey.has_tasted(side) and not game.journey.has_tasted(side.other())
 }
 
 test "a second order is ignored while she's under way" {
-  quest = small_quest()
-  var game = at_first_fork(quest)
-  game.ascend(quest, :right)
-  game.ascend(quest, :right)
-  game.drop_back(quest)
+  var game = at_first_fork(small_quest())
+  game.ascend(:right)
+  game.ascend(:right)
+  game.drop_back()
   expect game.journey.turns == [:right]
 }
 
 test "she can leave a wrong spring, but stays at home, where the clock stops" {
   quest = small_quest()
   var game = at_first_fork(quest)
-  game.ascend(quest, :left)
-  pass(edit game, quest, 90)
+  game.ascend(:left)
+  pass(edit game, 90)
   expect game.place == :at_wrong_spring
-  game.drop_back(quest)
+  game.drop_back()
   for side in quest.way_home {
-    pass(edit game, quest, 90)
-    game.ascend(quest, side)
+    pass(edit game, 90)
+    game.ascend(side)
   }
 
-  pass(edit game, quest, 90)
+  pass(edit game, 90)
   arrived = game.seconds
-  game.drop_back(quest)
-  pass(edit game, quest, 10)
+  game.drop_back()
+  pass(edit game, 10)
   expect game.place == :at_home and game.seconds == arrived
 }
 
@@ -73,8 +72,8 @@ test "however she's steered, she moves without jumps and reaches a pool" (
   var game = at_first_fork(quest)
   for (order, tenths) in orders {
     match order {
-      :up(side) => game.ascend(quest, side)
-      :back => game.drop_back(quest)
+      :up(side) => game.ascend(side)
+      :back => game.drop_back()
       :hold(side) => game.steer(:held(side))
       :point(across) => game.steer(:toward(F64(across) / 128.0))
       :let_go => game.steer(:free)
@@ -82,12 +81,12 @@ test "however she's steered, she moves without jumps and reaches a pool" (
 
     for _ in 0..tenths {
       (x, z) = (game.salmon.x, game.salmon.z)
-      game.advance(quest, 0.02)
+      game.advance(0.02)
       expect (game.salmon.x - x).abs() < 0.5 and (game.salmon.z - z).abs() < 0.2
     }
   }
 
-  pass(edit game, quest, 200)
+  pass(edit game, 200)
   banks = channel_at(quest.river, game.journey.turns).banks(game.salmon.z)
   expect game.place != :under_way and banks.left < game.salmon.x < banks.right
 }
@@ -100,12 +99,12 @@ test "a player who picks by the tastes shown gets home, however long they dawdle
   quest = Watershed(number, level).quest
   var game = at_first_fork(quest)
   while game.place == :at_fork {
-    :fork(first, second) = game.journey.reach(quest).source else panic("she isn't at a fork")
+    :fork(first, second) = game.journey.reach().source else panic("she isn't at a fork")
     left = likeness(first.taste(game.sky()), quest.home.taste)
     right = likeness(second.taste(game.sky()), quest.home.taste)
     expect (left - right).abs() >= promised_lead(level)
-    game.ascend(quest, if left > right { :left } else { :right })
-    pass(edit game, quest, 90 + Int(dawdle))
+    game.ascend(if left > right { :left } else { :right })
+    pass(edit game, 90 + Int(dawdle))
   }
 
   expect game.place == :at_home

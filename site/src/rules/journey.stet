@@ -9,19 +9,20 @@ pub data Move { turns: List<Side>, is_upstream: Bool, sky: Weather }
 pub type Advice = go(Side) | go_back(forks: Int) | stay
 
 pub type Journey {
+  pub readonly quest: Quest,
   pub readonly turns: List<Side> = [],
   pub readonly moves: List<Move> = [],
   tasted: Set<List<Side>> = Set(),
   advised: Set<List<Side>> = Set(),
 }
 
-pub fn Journey.new() -> Journey { Journey {} }
+pub fn Journey.new(take quest: Quest) -> Journey { Journey { quest } }
 
-pub fn Journey.reach(self, quest: Quest) -> read Reach { quest.river.at(@turns) }
+pub fn Journey.reach(self) -> read Reach { @quest.river.at(@turns) }
 
 // Returns false at a spring, where there's nowhere further to go.
-pub fn Journey.ascend(edit self, quest: Quest, side: Side, sky: Weather) -> Bool {
-  if @reach(quest).source is :spring(_) { return false }
+pub fn Journey.ascend(edit self, side: Side, sky: Weather) -> Bool {
+  if @reach().source is :spring(_) { return false }
   @turns.push(side)
   @moves.push(Move { turns: @turns, is_upstream: true, sky })
   true

@@ -1,17 +1,17 @@
 import ./samples { small_quest }
 
 test "she can't swim past a spring, or back out to sea" {
-  var journey = Journey()
+  var journey = Journey(small_quest())
   expect not journey.drop_back(:dry)
-  expect journey.ascend(small_quest(), :left, :dry)
-  expect not journey.ascend(small_quest(), :left, :dry)
-  expect journey.reach(small_quest()).name == "Wood Burn" and journey.moves.size == 1
+  expect journey.ascend(:left, :dry)
+  expect not journey.ascend(:left, :dry)
+  expect journey.reach().name == "Wood Burn" and journey.moves.size == 1
 }
 
 test "each fork remembers what she tasted and tried there" {
-  var journey = Journey()
+  var journey = Journey(small_quest())
   journey.taste(:left)
-  expect journey.ascend(small_quest(), :right, :dry)
+  expect journey.ascend(:right, :dry)
   expect not journey.has_tasted(:left) and not journey.has_tried(:right)
   expect journey.drop_back(:dry)
   expect journey.has_tasted(:left) and not journey.has_tasted(:right)
@@ -19,10 +19,10 @@ test "each fork remembers what she tasted and tried there" {
 }
 
 test "asking twice at one fork is one hint" {
-  var journey = Journey()
+  var journey = Journey(small_quest())
   journey.ask_instinct()
   journey.ask_instinct()
-  expect journey.ascend(small_quest(), :right, :dry)
+  expect journey.ascend(:right, :dry)
   expect journey.hints() == 1 and not journey.has_asked_here()
 }
 

@@ -20,8 +20,8 @@ pub fn legs(trip: Journey) -> List<Leg> {
   found
 }
 
-pub fn kilometers(trip: Journey, quest: Quest) -> F64 {
-  math.sum_of(legs(trip), leg => quest.river.at(leg.turns).kilometers())
+pub fn kilometers(trip: Journey) -> F64 {
+  math.sum_of(legs(trip), leg => trip.quest.river.at(leg.turns).kilometers())
 }
 
 // A wrong turn leaves the way home. At any fork above that, neither choice is right.
@@ -42,13 +42,11 @@ pub data Choice {
   sky: Weather,
 }
 
-pub fn choices(trip: Journey, quest: Quest) -> List<Choice> {
-  trip.moves.filter(move => move.is_upstream).map(move => choice(move, quest))
+pub fn choices(trip: Journey) -> List<Choice> {
+  trip.moves.filter(move => move.is_upstream).map(move => choice(move, trip.quest))
 }
 
-pub fn wrong_turns(trip: Journey, quest: Quest) -> Int {
-  choices(trip, quest).count(made => made.verdict == :wrong)
-}
+pub fn wrong_turns(trip: Journey) -> Int { choices(trip).count(made => made.verdict == :wrong) }
 
 fn choice(move: Move, quest: Quest) -> Choice {
   fork = move.turns.size

@@ -4,7 +4,6 @@ import ../color { Color, rgb }
 import ../rules/channel { Channel }
 import ../rules/easing { approach, ramp }
 import ../rules/game { Game, channel_at }
-import ../rules/homing { Quest }
 import ../rules/weather { Rain, Weather }
 import ./camera { Camera }
 import ./life
@@ -32,9 +31,9 @@ pub type Scene {
 
 pub fn Scene.new() -> Scene { Scene {} }
 
-pub fn Scene.follow(edit self, quest: Quest, run: Game, seconds: F64) {
-  @x = approach(@x, viewpoint(quest, run), 4.0, seconds)
-  stain = color.of_taste(run.journey.reach(quest).taste(run.sky()))
+pub fn Scene.follow(edit self, run: Game, seconds: F64) {
+  @x = approach(@x, viewpoint(run), 4.0, seconds)
+  stain = color.of_taste(run.journey.reach().taste(run.sky()))
   haze = sea.toward(fresh_water.toward(stain, 0.16), ramp(run.salmon.z, -10.0, 20.0))
   @haze = @haze.toward(haze * (1.0 - 0.35 * @rain), approach(0.0, 1.0, 1.5, seconds))
   @rain = approach(@rain, heaviness(run.sky()), 0.8, seconds)
@@ -51,16 +50,16 @@ fn heaviness(sky: Weather) -> F64 {
 
 // The view follows her, but stays off the banks on a bend. In a pool it leans toward the middle, to
 // keep both branches in sight.
-fn viewpoint(quest: Quest, run: Game) -> F64 {
+fn viewpoint(run: Game) -> F64 {
   (her, z) = (run.salmon, run.salmon.z - camera.behind_her)
-  here = channel_at(quest.river, surroundings.turns_below(z, run.route))
+  here = channel_at(run.journey.quest.river, surroundings.turns_below(z, run.route))
   lean = if her.is_in_pool() { (0.5 * (here.head_x - her.x)).clamp(-1.0, 1.0) } else { 0.0 }
   (her.x + lean).clamp(here.banks(z).left + 0.8, here.banks(z).right - 0.8)
 }
 
 fn Scene.sun(self) -> F64 { 1.0 - 0.75 * @rain }
 
-pub fn Scene.paint(self, brush: Brush, width: F64, height: F64, quest: Quest, run: Game) {
+pub fn Scene.paint(self, brush: Brush, width: F64, height: F64, run: Game) {
   eye = Camera {
     x: @x,
     z: run.salmon.z - camera.behind_her,
@@ -70,6 +69,7 @@ pub fn Scene.paint(self, brush: Brush, width: F64, height: F64, quest: Quest, ru
     time: @time,
   }
 
+  quest = run.journey.quest
   around = Surroundings(quest.river, run.route, eye.z, run.sky())
   light.paint_water(brush, eye, @sun())
   var z = (eye.z + camera.farthest).floor()
@@ -83,14 +83,14 @@ pub fn Scene.paint(self, brush: Brush, width: F64, height: F64, quest: Quest, ru
     life.paint_eggs(brush, eye, home.head_x, home.pool() + 1.0, @eggs_laid)
   }
 
-  @pose(quest, run).paint(brush, eye)
+  @pose(run).paint(brush, eye)
   light.paint_sunbeams(brush, eye, @sun())
 }
 
 // She reddens as she climbs, whether or not she's going the right way.
-fn Scene.pose(self, quest: Quest, run: Game) -> Pose {
+fn Scene.pose(self, run: Game) -> Pose {
   her = run.salmon
-  ripeness = ramp(her.z, 0.0, F64(quest.way_home.size) * channel.length)
+  ripeness = ramp(her.z, 0.0, F64(run.journey.quest.way_home.size) * channel.length)
   y = 1.35 + 0.04 * (1.3 * @time).sin()
   Pose { x: her.x, y, z: her.z, heading: her.heading, tail_beat: her.tail_beat, ripeness }
 }
