@@ -1,6 +1,6 @@
 // Where she has been and what she has learned, a fork at a time.
 import ./homing { Quest }
-import ./river { Reach, Side }
+import ./river { Reach, Side, spring_after, stays_in }
 import ./weather { Weather }
 
 // She left a fork or a spring, in this weather, for the reach that these turns lead to.
@@ -15,14 +15,47 @@ pub type Journey {
   tasted: Set<List<Side>> = Set(),
   advised: Set<List<Side>> = Set(),
 }
+  // She's in the river, and always has been.
+  claim stays_in(@quest.river, @turns)
+  claim every move in @moves { stays_in(@quest.river, move.turns) }
+  // Her moves are one unbroken walk, from the sea to where she is.
+  claim every i in 0..@moves.size { is_one_step(turns_after(@moves, i), @moves[i]) }
+  claim @turns == turns_after(@moves, @moves.size)
 
-pub fn Journey.new(take quest: Quest) -> Journey { Journey { quest } }
+// Where she was once she had made `count` of these moves.
+pub spec fn turns_after(moves: [Move], count: Int) -> [Side] {
+  if 0 < count <= moves.size { moves[count - 1].turns } else { [] }
+}
 
-pub fn Journey.reach(self) -> read Reach { @quest.river.at(@turns) }
+spec fn is_one_step(from: [Side], move: Move) -> Bool {
+  if move.is_upstream { is_just_below(from, move.turns) } else { is_just_below(move.turns, from) }
+}
+
+pub spec fn is_just_below(lower: [Side], upper: [Side]) -> Bool {
+  upper.size == lower.size + 1 and upper[..lower.size] == lower
+}
+
+pub fn Journey.new(take quest: Quest) -> Journey {
+  claim identical(result.quest, quest) and result.moves.is_empty()
+
+  Journey { quest }
+}
+
+pub fn Journey.reach(self) -> read Reach {
+  claim identical(some(result), river.reach_after(@quest.river, @turns))
+  claim never panics except ["deep recursion"]
+
+  @quest.river.at(@turns)
+}
 
 // Returns false at a spring, where there's nowhere further to go.
 pub fn Journey.ascend(edit self, side: Side, sky: Weather) -> Bool {
+  claim result == (spring_after(@quest.river, old @turns) is none)
+  claim if result { @turns == old @turns + [side] } else { identical(self, old self) }
+  claim if result { has_one_more_move(self, old self, sky) }
+
   if @reach().source is :spring(_) { return false }
+  proof river.one_more_turn(@quest.river, @turns, side)
   @turns.push(side)
   @moves.push(Move { turns: @turns, is_upstream: true, sky })
   true
@@ -30,9 +63,23 @@ pub fn Journey.ascend(edit self, side: Side, sky: Weather) -> Bool {
 
 // Returns false at the first fork, since she doesn't go back to sea.
 pub fn Journey.drop_back(edit self, sky: Weather) -> Bool {
-  if @turns.pop() is none { return false }
+  claim result == not old @turns.is_empty()
+  claim if result { is_just_below(@turns, old @turns) } else { identical(self, old self) }
+  claim if result { has_one_more_move(self, old self, sky) }
+
+  side = @turns.pop() else return false
+  proof river.one_more_turn(@quest.river, @turns, side)
   @moves.push(Move { turns: @turns, is_upstream: false, sky })
   true
+}
+
+// The record of her earlier moves stands, and has gained one that was made in this weather.
+pub spec fn has_one_more_move(now: Journey, before: Journey, sky: Weather) -> Bool {
+  count = before.moves.size
+  identical(now.quest, before.quest)
+    and now.moves.size == count + 1
+    and now.moves[..count] == before.moves
+    and now.moves[count].sky == sky
 }
 
 pub fn Journey.taste(edit self, side: Side) { @tasted.add(@turns + [side]) }

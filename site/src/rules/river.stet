@@ -80,6 +80,19 @@ pub spec fn spring_after(reach: Reach, turns: [Side]) -> Spring? {
   spring
 }
 
+// One more turn leads to that branch of the reach that the others led to.
+pub proof fn one_more_turn(reach: Reach, turns: [Side], side: Side) {
+  claim match reach_after(reach, turns) {
+    some(below) => identical(reach_after(reach, turns + [side]), branch_of(below, side))
+    none => not stays_in(reach, turns + [side])
+  }
+
+  if reach.source is :fork(left, right) and not turns.is_empty() {
+    one_more_turn(left, turns[1..], side)
+    one_more_turn(right, turns[1..], side)
+  }
+}
+
 pub fn Reach.follow(self, turns: [Side]) -> read Reach? {
   claim identical(result, reach_after(self, turns))
 
