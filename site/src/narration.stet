@@ -5,6 +5,8 @@ import ./rules/river { Reach }
 import ./rules/weather { Weather }
 
 pub fn prompt(place: Place, trip: Journey) -> Text {
+  claim (result == "This is the water. She is home.") == (place == :at_home)
+
   name = trip.reach().name
   match place {
     :at_sea => ""
@@ -21,6 +23,8 @@ pub fn prompt(place: Place, trip: Journey) -> Text {
 }
 
 fn instinct(trip: Journey) -> Text {
+  claim (result == "She is home.") == (trip.turns == trip.quest.way_home)
+
   match journey.advise(trip.turns, trip.quest.way_home) {
     :go(side) => "Something older than memory pulls her to the {side.name}."
     :go_back(1) => "She lost the trace at the last fork."

@@ -1,8 +1,8 @@
 // One run up one river. This ties her journey to her body, and to the clock.
 import ./channel { Channel }
 import ./homing { Quest }
-import ./journey { Journey }
-import ./river { Reach, Side }
+import ./journey { Journey, has_one_more_move, is_just_below }
+import ./river { Reach, Side, spring_after }
 import ./swimmer { Passage, Steering, Swimmer }
 import ./weather { Weather }
 
@@ -21,8 +21,23 @@ pub type Game {
   seconds_in_current: F64 = 0.0,
   river_number: Int,
 }
+  claim is_true_of(@place, @journey)
+
+spec fn is_true_of(place: Place, trip: Journey) -> Bool {
+  spring = spring_after(trip.quest.river, trip.turns)
+  is_home = trip.turns == trip.quest.way_home
+  match place {
+    :at_sea => trip.moves.is_empty()
+    :under_way => true
+    :at_fork => not is_home and spring is none
+    :at_wrong_spring => not is_home and spring is not none
+    :at_home => is_home and spring == trip.quest.home
+  }
+}
 
 pub fn Game.new(quest: Quest, river_number: Int) -> Game {
+  claim identical(result.journey.quest, quest) and result.place == :at_sea
+
   salmon = swimmer.at_sea(channel.from_the_sea(quest.river))
   Game { journey: Journey(quest), salmon, river_number }
 }
@@ -38,7 +53,16 @@ pub fn Game.steer(edit self, steering: Steering) {
 }
 
 pub fn Game.ascend(edit self, side: Side) {
+  claim if old @place == :at_fork {
+    @place == :under_way
+      and @journey.turns == old @journey.turns + [side]
+      and has_one_more_move(@journey, old @journey, @sky())
+  } else {
+    identical(self, old self)
+  }
+
   if @place == :at_fork and @journey.ascend(side, @sky()) {
+    @place = :under_way
     @route = @journey.turns
     @set_off(passage_into(@journey.quest.river, @route, is_upstream: true))
   }
@@ -49,20 +73,33 @@ pub fn Game.ask_instinct(edit self) {
 }
 
 pub fn Game.can_drop_back(self) -> Bool {
+  // She's never trapped at a wrong spring.
+  claim if @place == :at_wrong_spring { result }
+  claim if @place == :at_fork { result == not @journey.turns.is_empty() }
+  claim if @place is :at_sea | :under_way | :at_home { not result }
+
   @place is :at_fork | :at_wrong_spring and not @journey.turns.is_empty()
 }
 
 pub fn Game.drop_back(edit self) {
+  claim if old @can_drop_back() {
+    @place == :under_way
+      and is_just_below(@journey.turns, old @journey.turns)
+      and has_one_more_move(@journey, old @journey, @sky())
+  } else {
+    identical(self, old self)
+  }
+
   if not @can_drop_back() { return }
   @route = @journey.turns
   if @journey.drop_back(@sky()) {
+    @place = :under_way
     @set_off(passage_into(@journey.quest.river, @route, is_upstream: false))
   }
 }
 
 fn Game.set_off(edit self, passage: Passage) {
   @salmon.set_off(passage)
-  @place = :under_way
   @seconds_in_current = 0.0
 }
 
@@ -80,6 +117,16 @@ pub fn channel_at(whole_river: Reach, turns: [Side]) -> Channel {
 }
 
 pub fn Game.advance(edit self, seconds: F64) {
+  // Time makes no choices for her.
+  claim identical(@journey.quest, old @journey.quest) and @journey.moves == old @journey.moves
+  claim if old @place != :under_way { @place == old @place }
+
+  // As soon as she's in a pool, she learns whether it's home.
+  claim if old @place == :under_way and @salmon.is_in_pool() {
+    @place is :at_fork | :at_wrong_spring | :at_home
+      and (@place == :at_home) == (@journey.turns == @journey.quest.way_home)
+  }
+
   if @place == :at_sea { return @salmon.idle(seconds) }
   was_in = @salmon.current()
   @salmon.swim(seconds)
