@@ -28,7 +28,7 @@ pub view Ending() {
       </figcaption>
     </figure>
     <section class="story">
-      <h1 tabindex="-1" autofocus>"Home is the {@quest.river.at(@quest.way_home).name}"</h1>
+      <h1 tabindex="-1" autofocus>"Home is the {@quest.home_stream().name}"</h1>
       <p class="summary">
         "One stream of {play.world.level.springs}, and {logbook.trace_at_sea(@quest)}% of the water "
         "that the {@quest.river.name} brings to the sea. Her young will remember its taste."
@@ -44,15 +44,14 @@ pub view Ending() {
 
 fn unfold(canvas: HTMLCanvasElement) {
   brush = Brush { pen: canvas.get_context("2d") else return }
-  legs = logbook.legs(play.journey)
   began = await Window.next_frame()
   while not Window.matches_media("(prefers-reduced-motion: reduce)") {
     seconds = (await Window.next_frame() - began) / 1000.0
     if seconds >= chart.seconds_to_draw { break }
-    chart.paint(brush, play.world, legs, seconds)
+    chart.paint(brush, play.world, play.journey, seconds)
   }
 
-  chart.paint(brush, play.world, legs, chart.seconds_to_draw)
+  chart.paint(brush, play.world, play.journey, chart.seconds_to_draw)
 }
 
 view Totals() {

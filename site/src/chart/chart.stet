@@ -2,9 +2,10 @@
 import ../brush { Brush }
 import ../color { rgb }
 import ../rules/easing { ramp }
+import ../rules/journey { Journey }
 import ../rules/logbook { Leg }
 import ../rules/point { Point }
-import ../rules/river { Reach }
+import ../rules/river { Reach, stays_in }
 import ../rules/taste { Flavor }
 import ../rules/watershed { Watershed }
 import ./country
@@ -16,9 +17,10 @@ pub const seconds_to_draw = 7.0
 const trail_color = rgb(96, 205, 255)
 const home_color = rgb(255, 226, 170)
 
-pub fn paint(brush: Brush, world: Watershed, legs: [Leg], seconds: F64) {
+pub fn paint(brush: Brush, world: Watershed, trip: Journey, seconds: F64) {
   paper = Sheet { radius: world.level.radius }
-  whole_river = world.quest.river
+  whole_river = trip.quest.river
+  legs = logbook.legs(trip)
   country.paint(brush, paper, world.lands)
   paint_streams(brush, paper, whole_river, 3.0 * seconds)
   country.name_lands(brush, paper, world.lands)
@@ -27,7 +29,7 @@ pub fn paint(brush: Brush, world: Watershed, legs: [Leg], seconds: F64) {
   brush.dashes(first_part(trail(paper, whole_river, legs), swum), 8.0, trail_color.css())
   for leg in first_part(legs, swum) {
     reach = whole_river.at(leg.turns)
-    if leg.turns == world.quest.way_home {
+    if leg.turns == trip.quest.way_home {
       mark_home(brush, paper.place(reach.head), reach.name)
     } else if leg.is_upstream and reach.source is :spring(_) {
       label(brush, reach.name, paper.place(reach.head) - Point { y: 46.0 }, trail_color)
@@ -60,6 +62,8 @@ fn paint_streams(brush: Brush, paper: Sheet, reach: Reach, grown: F64) {
 // Her trail goes up one side of a stream and comes down the other, further out each time that she
 // returns to it.
 fn trail(paper: Sheet, whole_river: Reach, legs: [Leg]) -> List<Point> {
+  proved require every leg in legs { stays_in(whole_river, leg.turns) }
+
   var points = List<Point>()
   for i, leg in legs {
     reach = whole_river.at(leg.turns)

@@ -2,7 +2,7 @@
 import ./channel { Channel }
 import ./homing { Quest }
 import ./journey { Journey, has_one_more_move, is_just_below }
-import ./river { Reach, Side, spring_after }
+import ./river { Reach, Side, spring_after, stays_in }
 import ./swimmer { Passage, Steering, Swimmer }
 import ./weather { Weather }
 
@@ -22,6 +22,7 @@ pub type Game {
   river_number: Int,
 }
   claim is_true_of(@place, @journey)
+  claim stays_in(@journey.quest.river, @route)
 
 spec fn is_true_of(place: Place, trip: Journey) -> Bool {
   spring = spring_after(trip.quest.river, trip.turns)
@@ -105,14 +106,23 @@ fn Game.set_off(edit self, passage: Passage) {
 
 // The passage through the last of these turns.
 fn passage_into(whole_river: Reach, turns: [Side], is_upstream: Bool = true) -> Passage {
+  proved require stays_in(whole_river, turns) and not turns.is_empty()
+
   last = turns.size - 1
+  proof river.first_turns_stay_in(whole_river, turns, last)
   (lower, upper) = (channel_at(whole_river, turns[..last]), channel_at(whole_river, turns))
   Passage { lower, upper, side: turns[last], is_upstream }
 }
 
 pub fn channel_at(whole_river: Reach, turns: [Side]) -> Channel {
+  proved require stays_in(whole_river, turns)
+
   var found = channel.from_the_sea(whole_river)
-  for i, turn in turns { found = found.branch(turn, whole_river.at(turns[..i + 1])) }
+  for i, turn in turns {
+    proof river.first_turns_stay_in(whole_river, turns, i + 1)
+    found = found.branch(turn, whole_river.at(turns[..i + 1]))
+  }
+
   found
 }
 

@@ -19,6 +19,8 @@ pub type Quest {
   claim is_traceable(@river, @way_home, @home, @margin)
   claim spring_after(@river, @way_home) == @home
 
+pub fn Quest.home_stream(self) -> read Reach { @river.at(@way_home) }
+
 // These turns end at `home`, and its trace can be told apart at each fork, in every weather.
 spec fn is_traceable(reach: Reach, turns: [Side], home: Spring, margin: Margin) -> Bool {
   match reach.source {

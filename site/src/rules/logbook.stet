@@ -1,8 +1,8 @@
 // What the ending says about a journey.
 import math
 import ./homing { Quest }
-import ./journey { Journey, Move }
-import ./river { Reach, Side }
+import ./journey { Journey, Move, turns_after }
+import ./river { Reach, Side, stays_in }
 import ./taste { likeness }
 import ./weather { Weather }
 
@@ -10,6 +10,16 @@ import ./weather { Weather }
 pub data Leg { turns: List<Side>, is_upstream: Bool }
 
 pub fn legs(trip: Journey) -> List<Leg> {
+  claim result.size == trip.moves.size + 1 and result[0] == Leg { turns: [], is_upstream: true }
+  claim every leg in result { stays_in(trip.quest.river, leg.turns) }
+
+  // After the swim in from the sea, each leg takes her from where she was to where she went next.
+  claim every i in 1..result.size {
+    joins(result[i], turns_after(trip.moves, i - 1), turns_after(trip.moves, i))
+  }
+
+  claim never panics
+
   var found: List<Leg> = [Leg { turns: [], is_upstream: true }]
   for i, move in trip.moves {
     // She drops back down the reach that she was already in.
@@ -18,6 +28,12 @@ pub fn legs(trip: Journey) -> List<Leg> {
   }
 
   found
+}
+
+// A reach runs between the pool at its own head and the pool of the fork below it.
+spec fn joins(leg: Leg, from: [Side], to: [Side]) -> Bool {
+  (lower, upper) = if leg.is_upstream { (from, to) } else { (to, from) }
+  leg.turns == upper and journey.is_just_below(lower, upper)
 }
 
 pub fn kilometers(trip: Journey) -> F64 {
@@ -49,8 +65,12 @@ pub fn choices(trip: Journey) -> List<Choice> {
 pub fn wrong_turns(trip: Journey) -> Int { choices(trip).count(made => made.verdict == :wrong) }
 
 fn choice(move: Move, quest: Quest) -> Choice {
+  proved require stays_in(quest.river, move.turns) and not move.turns.is_empty()
+
   fork = move.turns.size
   (below, side) = (move.turns[..fork - 1], move.turns[fork - 1])
+  proof river.one_more_turn(quest.river, below, side)
+  proof river.one_more_turn(quest.river, below, side.other())
   (chosen, other) = (quest.river.at(move.turns), quest.river.at(below + [side.other()]))
   verdict: Verdict = match journey.advise(below, quest.way_home) {
     :go(homeward) => if homeward == side { :homeward } else { :wrong }

@@ -93,6 +93,19 @@ pub proof fn one_more_turn(reach: Reach, turns: [Side], side: Side) {
   }
 }
 
+pub proof fn first_turns_stay_in(reach: Reach, turns: [Side], count: Int) {
+  require stays_in(reach, turns) and 0 <= count <= turns.size
+  claim stays_in(reach, turns[..count])
+
+  if reach.source is :fork(left, right) and count > 0 {
+    if turns[0] == :left {
+      first_turns_stay_in(left, turns[1..], count - 1)
+    } else {
+      first_turns_stay_in(right, turns[1..], count - 1)
+    }
+  }
+}
+
 pub fn Reach.follow(self, turns: [Side]) -> read Reach? {
   claim identical(result, reach_after(self, turns))
 
@@ -101,8 +114,11 @@ pub fn Reach.follow(self, turns: [Side]) -> read Reach? {
   if turn == :left { left.follow(turns[1..]) } else { right.follow(turns[1..]) }
 }
 
-// The same, for turns that are known to stay in the river.
+// The same, for turns that every caller has to prove stay in the river.
 pub fn Reach.at(self, turns: [Side]) -> read Reach {
+  proved require stays_in(self, turns)
+  claim never panics except ["deep recursion"]
+
   @follow(turns) else panic("these turns go past a spring")
 }
 

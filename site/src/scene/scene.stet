@@ -4,6 +4,7 @@ import ../color { Color, rgb }
 import ../rules/channel { Channel }
 import ../rules/easing { approach, ramp }
 import ../rules/game { Game, channel_at }
+import ../rules/river
 import ../rules/weather { Rain, Weather }
 import ./camera { Camera }
 import ./life
@@ -52,7 +53,10 @@ fn heaviness(sky: Weather) -> F64 {
 // keep both branches in sight.
 fn viewpoint(run: Game) -> F64 {
   (her, z) = (run.salmon, run.salmon.z - camera.behind_her)
-  here = channel_at(run.journey.quest.river, surroundings.turns_below(z, run.route))
+  whole_river = run.journey.quest.river
+  turns = surroundings.turns_below(z, run.route)
+  proof river.first_turns_stay_in(whole_river, run.route, turns.size)
+  here = channel_at(whole_river, turns)
   lean = if her.is_in_pool() { (0.5 * (here.head_x - her.x)).clamp(-1.0, 1.0) } else { 0.0 }
   (her.x + lean).clamp(here.banks(z).left + 0.8, here.banks(z).right - 0.8)
 }

@@ -1,7 +1,7 @@
 // The part of the river that can be seen from one place.
 import ../rules/channel { Channel }
 import ../rules/game { channel_at }
-import ../rules/river { Reach, Side }
+import ../rules/river { Reach, Side, stays_in }
 import ../rules/weather { Weather }
 import ./current { Current }
 
@@ -10,6 +10,8 @@ pub data Surroundings { channels: List<Channel>, currents: List<Current> }
 // She can't see as far as a reach is long, so the reach at `z` and its two branches are enough,
 // with the currents that run into them.
 pub fn Surroundings.new(whole_river: Reach, route: [Side], z: F64, sky: Weather) -> Surroundings {
+  proved require stays_in(whole_river, route)
+
   turns = turns_below(z, route)
   Surroundings {
     channels: ways_from(whole_river, turns, 1).map(way => channel_at(whole_river, way)),
@@ -40,6 +42,8 @@ fn current_from(whole_river: Reach, turns: [Side], sky: Weather) -> Current? {
 
 // These turns, and each way to go on from them through up to `forks` more forks.
 fn ways_from(whole_river: Reach, turns: [Side], forks: Int) -> List<List<Side>> {
+  claim every way in result { stays_in(whole_river, way) }
+
   if whole_river.follow(turns) is none { return [] }
   var ways: List<List<Side>> = [turns]
   if forks > 0 {
