@@ -40,6 +40,7 @@ spec fn is_told_apart(homeward: Reach, other: Reach, home: Spring, margin: Margi
   every sky: Weather { is_told_apart_in(sky, homeward, other, home, margin) }
 }
 
+// The 2% is written out here, so that lowering `faintest_trace` can't lower the claim with it.
 spec fn is_told_apart_in(
   sky: Weather,
   homeward: Reach,
@@ -48,11 +49,11 @@ spec fn is_told_apart_in(
   margin: Margin,
 ) -> Bool {
   resemblance(homeward, sky, home.taste) >= resemblance(other, sky, home.taste) + margin
-    and 100 * flow_in(sky, home.dry_flow, home.taste) >= faintest_trace * flow_of(homeward, sky)
+    and 100 * flow_in(sky, home.dry_flow, home.taste) >= 2 * flow_of(homeward, sky)
 }
 
 // How much of her memory is in the taste that's shown for a reach.
-spec fn resemblance(reach: Reach, sky: Weather, memory: Taste) -> Int {
+pub spec fn resemblance(reach: Reach, sky: Weather, memory: Taste) -> Int {
   min(shown_of(reach, sky, :peat), memory.peat)
     + min(shown_of(reach, sky, :chalk), memory.chalk)
     + min(shown_of(reach, sky, :iron), memory.iron)

@@ -1,8 +1,8 @@
 // What the ending says about a journey.
 import math
-import ./homing { Quest }
+import ./homing { Quest, resemblance }
 import ./journey { Journey, Move, turns_after }
-import ./river { Reach, Side, stays_in }
+import ./river { Reach, Side, reach_after, stays_in }
 import ./taste { likeness }
 import ./weather { Weather }
 
@@ -59,13 +59,31 @@ pub data Choice {
 }
 
 pub fn choices(trip: Journey) -> List<Choice> {
+  spec ascents = trip.moves.filter(move => move.is_upstream)
+  claim result.size == ascents.size
+  claim every i, move in ascents { is_account_of(result[i], move, trip.quest) }
+
   trip.moves.filter(move => move.is_upstream).map(move => choice(move, trip.quest))
+}
+
+spec fn is_account_of(made: Choice, move: Move, quest: Quest) -> Bool {
+  if made.fork != move.turns.size or move.turns.last() != made.side { return false }
+  below = move.turns[..made.fork - 1]
+  chosen = reach_after(quest.river, move.turns) else return false
+  other = reach_after(quest.river, below + [made.side.other()]) else return false
+  (made.verdict == :homeward) == move.turns.is_prefix_of(quest.way_home)
+    and (made.verdict == :astray) == not below.is_prefix_of(quest.way_home)
+    and made.name == chosen.name
+    and made.sky == move.sky
+    and made.taken == resemblance(chosen, move.sky, quest.home.taste)
+    and made.passed == resemblance(other, move.sky, quest.home.taste)
 }
 
 pub fn wrong_turns(trip: Journey) -> Int { choices(trip).count(made => made.verdict == :wrong) }
 
 fn choice(move: Move, quest: Quest) -> Choice {
   proved require stays_in(quest.river, move.turns) and not move.turns.is_empty()
+  claim is_account_of(result, move, quest)
 
   fork = move.turns.size
   (below, side) = (move.turns[..fork - 1], move.turns[fork - 1])

@@ -63,7 +63,11 @@ pub spec fn is_rounding(percent: Int, part: Int, whole: Int) -> Bool {
   (percent - 1) * whole < 100 * part < (percent + 1) * whole
 }
 
-pub fn nearest_percent(part: Int, whole: Int) -> Int { (200 * part + whole) / (2 * whole) }
+pub fn nearest_percent(part: Int, whole: Int) -> Int {
+  claim if part >= 0 and whole > 0 { 2 * (result * whole - 100 * part).abs() <= whole }
+
+  (200 * part + whole) / (2 * whole)
+}
 
 // How much of one taste is also in the other, from 0 to 100.
 pub fn likeness(a: Taste, b: Taste) -> Percent {
