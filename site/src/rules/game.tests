@@ -1,3 +1,4 @@
+import ./logbook
 import ./samples { promised_lead, small_quest }
 import ./taste { likeness }
 import ./watershed { Level, RiverNumber, Watershed }
@@ -89,6 +90,38 @@ test "however she's steered, she moves without jumps and reaches a pool" (
   pass(edit game, 200)
   banks = channel_at(quest.river, game.journey.turns).banks(game.salmon.z)
   expect game.place != :under_way and banks.left < game.salmon.x < banks.right
+
+  // It's the pool that her turns lead to. Each reach is 40 meters long, with its pool at 33.
+  expect (game.salmon.z - (40.0 * F64(game.journey.turns.size) + 33.0)).abs() < 1.0
+}
+
+// Swims to every spring above her and back, and stops if she gets home. Returns the wrong springs.
+fn explore(edit game: Game) -> List<Text> {
+  if game.place == :at_wrong_spring { return [game.journey.reach().name] }
+  homeward = game.journey.quest.way_home.get(game.journey.turns.size)
+  var visited = List<Text>()
+  for side in Side.all.sorted_by(side => homeward == side) {
+    if game.place == :at_home { break }
+    game.ascend(side)
+    pass(edit game, 90)
+    visited.append(explore(edit game))
+    game.drop_back()
+    pass(edit game, 90)
+  }
+
+  visited
+}
+
+test "she can try every other spring first, and still get home" (
+  number: RiverNumber,
+  level: Level,
+) {
+  set_time_limit(2m)
+  var game = at_first_fork(Watershed(number, level).quest)
+  visited = explore(edit game)
+  expect Set.of(visited).size == level.springs - 1 and game.place == :at_home
+  expect logbook.wrong_turns(game.journey) == level.forks
+  expect logbook.choices(game.journey).size == 2 * (level.springs - 1)
 }
 
 test "a player who picks by the tastes shown gets home, however long they dawdle" (
