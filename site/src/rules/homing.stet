@@ -1,7 +1,7 @@
 // Which streams may be home. A Quest can only be made here, so no game has an unfair one.
 import ./river { Reach, Side, Spring, flow_of, shown_of, spring_after }
-import ./taste { Flavor, Taste, likeness }
-import ./weather { Rain, Weather, flow_in }
+import ./taste { Taste, likeness }
+import ./weather { Weather, flow_in }
 
 // By how many points of likeness the current from home has to beat the other.
 pub type Margin = Int where 3 <= it <= 100
@@ -101,9 +101,7 @@ fn can_trace(reach: Reach, turns: [Side], home: Spring, margin: Margin) -> Bool 
 fn stands_out(homeward: Reach, other: Reach, home: Spring, margin: Margin) -> Bool {
   claim result == is_told_apart(homeward, other, home, margin)
 
-  stands_out_in(:dry, homeward, other, home, margin) and Rain.all.all(rain => {
-    Flavor.all.all(land => stands_out_in(:rain(rain, land), homeward, other, home, margin))
-  })
+  weather.all_kinds().all(sky => stands_out_in(sky, homeward, other, home, margin))
 }
 
 fn stands_out_in(

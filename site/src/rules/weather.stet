@@ -12,6 +12,17 @@ pub table Rain | label: Str   | swell: u8 {
 // There are few enough kinds of weather that a home can be checked in every one of them.
 pub type Weather = dry | rain(Rain, over: Flavor)
 
+pub fn all_kinds() -> List<Weather> {
+  claim result.size == 17 and every sky: Weather { result.has(sky) }
+
+  var kinds: List<Weather> = [:dry]
+  for rain in Rain.all {
+    for land in Flavor.all { kinds.push(:rain(rain, land)) }
+  }
+
+  kinds
+}
+
 // What a stream's dry flow becomes. It swells by as much of the wet land as it drains.
 pub spec fn flow_in(sky: Weather, dry_flow: Int, stream: Taste) -> Int {
   :rain(rain, land) = sky else return dry_flow
