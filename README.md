@@ -45,19 +45,50 @@ These are **proved**, for any river whose numbers don't overflow. One that did w
   likeness, from those whole percents, beats the other's by at least 3 points, and that at least 2% of
   that current is home's own water.
 - So a salmon who always takes the current with more likeness gets home, however the weather changes.
+- A stream that's proposed as home is accepted, on that same river, whenever it can be told apart by
+  the lead that was asked for.
+- She's always in the river, and neither the game, the underwater view nor the ending ever asks for a
+  reach that's past a spring.
+- Her moves form one unbroken walk from the sea, a fork at a time. The legs that her trail and her
+  distance are worked out from follow that walk.
+- At a fork she can take either branch. She can drop back from any wrong spring, and from any fork
+  but the first. Time makes no choices for her.
+- Once she's in a pool, she's told that she is home if it's the home spring, and nowhere else.
 - The advice for a place names the next turn toward home, or else the number of forks back to the
   first wrong one. Putting it into words is only tested.
+- The ending's list has each choice that she made, in order, with the right stream and verdict, and
+  both likenesses in the weather of that moment.
 
-These are **only tested**.
+The proofs stop at the search for a river, at how her body moves, and at what the views and canvases
+draw. They share `Taste.percent` and the table of how much rain swells a stream with the code. So
+these are **only tested**.
 
-- Every river number finds a home, at each size. The test tries them all.
-- A small river's lead is at least 10 points, and a long river's at least 6.
+- Every river number finds a home, at each size, and asks for a lead of 10 points on a small river and
+  6 on a long one. The test tries them all. That a home keeps the lead that was asked for is proved.
+- An address always gives the same river. A checksum covers the streams, tastes, names, map and home
+  of all 29,997. That runs as native code, and a few rivers are also checked in Chromium.
+  `stet test --js --only "every river number"` checks them all as JavaScript.
+- Each flavor's percent, how much each rain swells a stream, and when the storms come.
 - The page shows those flows, percents and bars. The tests compare them with figures worked out by
-  hand for one river, dry and in rain.
-- The ribbons in the water follow each current's share of the flow, and roughly its taste.
-- She moves without jumps and always reaches a pool, and the keys, the pointer, touch and pausing work.
-- The ending's totals, its list of choices and the trail on its map match the journey.
-- Streams never cross, taken as straight lines. The winding that the map adds isn't checked.
+  hand at one fork, and with a plain model at each stop of a detour on a small river and of a whole
+  game on a great one, dry and in rain. After each event, the page's river is the one that she swims.
+- The ribbons in the water are given each current's share of the flow, dry and in rain, and roughly
+  its taste. Their pixels aren't checked, nor that the scene passes them the current weather.
+- She moves without jumps and always reaches the pool that her turns lead to, and the keys, the
+  pointer, touch and pausing work.
+- The ending's totals, and the words of its list, match the journey.
+- The map has every stream, striped with its own taste. That's read from the pixels of one small river
+  and one great one, for stripes at least 2 pixels wide. On the small one, her trail goes up and down
+  just the streams that she did.
+- Streams stay on the map, and never cross when taken as straight lines. With the winding that the
+  map adds, they can touch.
+
+Overflow, and any index that the compiler can't prove safe, are **checked at run time**.
+
+**An open question.** On long rivers 1063 and 5295, and great rivers 4604 and 9897, another spring has
+exactly home's four percents. Home can still be told apart at each fork, as the brief asks, so she
+only meets its twin after a wrong turn. Refusing those homes would change what four addresses give,
+so they stand.
 
 ## The code
 
