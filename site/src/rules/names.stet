@@ -20,7 +20,8 @@ pub fn for_river(edit rng: Rng) -> Text {
 pub fn for_tributary(land: Flavor, springs: Int, edit used: Set<Text>, edit rng: Rng) -> Text {
   for flavor in Flavor.all.sorted_by(other => other != land) {
     free = words_for(flavor).words().list().filter(word => not used.has(word))
-    word = rng.choice(free) else continue
+    if free.is_empty() { continue }
+    word = free[rng.below(free.size)]
     used.add(word)
     return "{word} {kind_of_stream(springs)}"
   }

@@ -25,7 +25,9 @@ pub data Land { flavor: Flavor, center: Point }
 
 pub data Watershed { number: RiverNumber, level: Level, lands: List<Land>, quest: Quest }
 
-// The same number and level always give the same river, with the same home.
+// The same number and level always give the same river, with the same home. So this, and all that
+// it calls, keeps to the methods of Rng that Stet promises not to change: next, below, float and
+// shuffle.
 pub fn Watershed.new(number: RiverNumber, level: Level) -> Watershed {
   var rng = random.stream(number, Int(level))
   loop {
@@ -68,7 +70,7 @@ fn Ground.grow(edit self, area: Basin, springs: Int, inherited: Text?) -> Reach 
   head = left_area.outlet
   name = inherited else names.for_tributary(@land_at(head), springs, edit @used_names, edit @rng)
   if springs == 1 {
-    spring = Spring { dry_flow: @rng.between(180, 700), taste: @taste_at(head) }
+    spring = Spring { dry_flow: 180 + @rng.below(521), taste: @taste_at(head) }
     return Reach { name, mouth: area.outlet, head, source: :spring(spring) }
   }
 
