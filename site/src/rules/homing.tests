@@ -36,3 +36,8 @@ test "a stream can't be home if rain would point the wrong way" {
   expect likeness(upper.taste(:rain(:downpour, :pine)), bog) == 24
   expect choose_home(fork("", upper, decoy), [:left, :left], 3) is none
 }
+
+test "a stream can't be home if one on a far branch tastes just the same" {
+  far_branch = fork("", stream("", 900, woods), stream("", 100, bog))
+  expect choose_home(fork("", stream("", 300, bog), far_branch), [:left], 3) is none
+}

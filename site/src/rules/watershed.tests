@@ -26,6 +26,14 @@ test "a number always gives the same river, and another number gives another" {
   expect Watershed(7, :long).quest != Watershed(8, :long).quest
 }
 
+test "the search passes over a home that has a twin" {
+  (number, level) =
+    each((1063, Level.long), (5295, Level.long), (4604, Level.great), (9897, Level.great))
+  quest = Watershed(number, level).quest
+  streams = reaches_of(quest.river).filter(reach => reach.source is :spring(_))
+  expect streams.count(stream => stream.taste(:dry) == quest.home.taste) == 1
+}
+
 fn straddles(a: Reach, b: Reach) -> Bool {
   along = a.head - a.mouth
   along.cross(b.mouth - a.mouth) * along.cross(b.head - a.mouth) < -1e-9
