@@ -36,6 +36,14 @@ spec fn is_true_of(place: Place, trip: Journey) -> Bool {
   }
 }
 
+// She's never turned away from a spring that tastes just as she remembers.
+pub proof fn wrong_springs_taste_wrong(game: Game) {
+  spec quest = game.journey.quest
+  claim if game.place == :at_wrong_spring {
+    spring_after(quest.river, game.journey.turns)?.taste != quest.home.taste
+  }
+}
+
 pub fn Game.new(quest: Quest, river_number: Int) -> Game {
   claim identical(result.journey.quest, quest) and result.place == :at_sea
 
