@@ -45,8 +45,10 @@ These are **proved**, for any river whose numbers don't overflow. One that did w
   likeness, from those whole percents, beats the other's by at least 3 points, and that at least 2% of
   that current is home's own water.
 - So a salmon who always takes the current with more likeness gets home, however the weather changes.
+- No wrong spring has exactly the taste that she remembers.
 - A stream that's proposed as home is accepted, on that same river, whenever it can be told apart by
-  the lead that was asked for.
+  the lead that was asked for and is counted as the only spring with its taste. That this count is
+  never too high is only tested.
 - She's always in the river, and neither the game, the underwater view nor the ending ever asks for a
   reach that's past a spring.
 - Her moves form one unbroken walk from the sea, a fork at a time. The legs that her trail and her
@@ -84,11 +86,6 @@ these are **only tested**.
   map adds, they can touch.
 
 Overflow, and any index that the compiler can't prove safe, are **checked at run time**.
-
-**An open question.** On long rivers 1063 and 5295, and great rivers 4604 and 9897, another spring has
-exactly home's four percents. Home can still be told apart at each fork, as the brief asks, so she
-only meets its twin after a wrong turn. Refusing those homes would change what four addresses give,
-so they stand.
 
 ## The code
 

@@ -42,6 +42,8 @@ pub proof fn wrong_springs_taste_wrong(game: Game) {
   claim if game.place == :at_wrong_spring {
     spring_after(quest.river, game.journey.turns)?.taste != quest.home.taste
   }
+
+  river.two_ways_two_springs(quest.river, game.journey.turns, quest.way_home, quest.home.taste)
 }
 
 pub fn Game.new(quest: Quest, river_number: Int) -> Game {

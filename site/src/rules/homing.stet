@@ -18,6 +18,8 @@ pub type Quest {
 }
   claim is_traceable(@river, @way_home, @home, @margin)
   claim spring_after(@river, @way_home) == @home
+  // Its taste is all that she knows it by, so no other spring has that.
+  claim @river.springs_tasting(@home.taste) == 1
 
 pub fn Quest.home_stream(self) -> read Reach { @river.at(@way_home) }
 
@@ -60,11 +62,14 @@ pub spec fn resemblance(reach: Reach, sky: Weather, memory: Taste) -> Int {
     + min(shown_of(reach, sky, :pine), memory.pine)
 }
 
-// Makes the stream at the end of these turns home, if it can be traced from the sea.
+// Makes the stream at the end of these turns home, if it can be traced from the sea and has no
+// twin.
 pub fn choose_home(whole_river: Reach, turns: [Side], margin: Margin) -> Quest? {
   claim if result is some(quest) { quest.way_home == turns and quest.margin == margin }
   claim if result is some(quest) { identical(quest.river, whole_river) }
-  claim (result is not none) == any home: Spring { is_traceable(whole_river, turns, home, margin) }
+  claim (result is not none) == any home: Spring {
+    is_traceable(whole_river, turns, home, margin) and whole_river.springs_tasting(home.taste) == 1
+  }
 
   prove every home: Spring {
     if is_traceable(whole_river, turns, home, margin) { spring_after(whole_river, turns) == home }
@@ -74,6 +79,7 @@ pub fn choose_home(whole_river: Reach, turns: [Side], margin: Margin) -> Quest? 
 
   :spring(home) = (try whole_river.follow(turns)).source else return none
   if not can_trace(whole_river, turns, home, margin) { return none }
+  if whole_river.springs_tasting(home.taste) != 1 { return none }
   Quest { river: whole_river, way_home: turns, home, margin }
 }
 

@@ -131,6 +131,30 @@ pub fn Reach.ways_to_springs(self) -> List<List<Side>> {
     + right.ways_to_springs().map(way => [Side.right] + way)
 }
 
+// How many of the springs that feed this reach have just this taste.
+pub fn Reach.springs_tasting(self, wanted: Taste) -> Int {
+  claim result >= 0
+
+  match @source {
+    :spring(spring) => if spring.taste == wanted { 1 } else { 0 }
+    :fork(left, right) => left.springs_tasting(wanted) + right.springs_tasting(wanted)
+  }
+}
+
+// Each way that ends at a spring of this taste is counted.
+pub proof fn two_ways_two_springs(reach: Reach, one: [Side], other: [Side], wanted: Taste) {
+  spec is_at_one = spring_after(reach, one)?.taste == wanted
+  spec is_at_other = spring_after(reach, other)?.taste == wanted
+  claim if is_at_one or is_at_other { reach.springs_tasting(wanted) >= 1 }
+  claim if is_at_one and is_at_other and one != other { reach.springs_tasting(wanted) >= 2 }
+
+  if reach.source is :fork(left, right) {
+    (one_above, other_above) = (one[min(1, one.size)..], other[min(1, other.size)..])
+    two_ways_two_springs(left, one_above, other_above, wanted)
+    two_ways_two_springs(right, one_above, other_above, wanted)
+  }
+}
+
 // Rain changes how much a spring gives, but never its taste, so home can always be recognized.
 pub proof fn springs_keep_their_taste(stream: Reach, sky: Weather) {
   claim if stream.source is :spring(spring) { stream.taste(sky) == spring.taste }

@@ -84,8 +84,8 @@ fn describe(world: Watershed) -> Text {
 // whose address people may have shared.
 table checksum(level: Level) -> u32 {
   :small => 88967158
-  :long  => 329561920
-  :great => 2492296656
+  :long  => 2396041111
+  :great => 1977184786
 }
 
 // Nothing proves that the search for a fair river ends, so this tries every one that can be asked
