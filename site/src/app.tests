@@ -47,6 +47,22 @@ test "on a phone, each panel fits the screen, and a finger steers her" {
   }
 }
 
+test "in a small window on a laptop, the button to drop back is on the screen" {
+  set_time_limit(2m)
+  tab = at_first_fork()
+  tab.resize(700, 550)
+  button = tab.bounding_box("Drop back")
+  expect button.y + button.height <= 550.0
+}
+
+test "on a narrow phone, the weather doesn't cover her memory" {
+  set_time_limit(2m)
+  tab = at_first_fork()
+  tab.resize(320, 568)
+  wait(31s)
+  expect not tab.bounding_box(css(".sky")).overlaps(tab.bounding_box(css(".memory")))
+}
+
 test "nothing that's pressed at a fork breaks the page" {
   set_time_limit(3m)
   at_first_fork().run_random_steps(30)
