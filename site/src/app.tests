@@ -1,4 +1,6 @@
-import test_tabs { css, open_tab, wait }
+import test_tabs { BoundingBox, BrowserTab, css, open_tab, wait }
+import ./color { rgb }
+import ./scene/camera { Camera }
 import ./steps { at_first_fork, prompt, swim }
 
 with test_tabs
@@ -61,6 +63,43 @@ test "on a narrow phone, the weather doesn't cover her memory" {
   tab.resize(320, 568)
   wait(31s)
   expect not tab.bounding_box(css(".sky")).overlaps(tab.bounding_box(css(".memory")))
+}
+
+// Whether everything is on the screen, and no panel covers another or the middle of her body.
+fn fits(tab: BrowserTab, width: F64, height: F64) -> Bool {
+  eye = Camera { x: 0.0, z: 0.0, width, height, haze: rgb(0, 0, 0), time: 0.0 }
+  her = eye.see(0.0, 1.35, camera.behind_her)
+  parts = tab.bounding_boxes(css(".panel, .prompt"))
+    + [BoundingBox { x: her.x - 20.0, y: her.y - 5.0, width: 40.0, height: 10.0 }]
+  for i, part in parts {
+    if parts[..i].any(other => other.overlaps(part)) { return false }
+  }
+
+  tab.bounding_boxes(css(".panel, button")).all(box => {
+    box.x >= 0.0 and box.y >= 0.0 and box.x + box.width <= width and box.y + box.height <= height
+  })
+}
+
+// A small phone either way up, and the windows on each side of the style sheet's breakpoints.
+const tightest_windows = [
+  (320, 568), (360, 568), (559, 568), (320, 641), (385, 641), (640, 641), (568, 320), (560, 640),
+  (641, 545), (992, 545), (992, 641), (992, 896), (641, 897), (992, 897), (993, 320), (993, 545),
+]
+
+test "the panels fit each layout's tightest windows, and leave her in sight" {
+  set_time_limit(4m)
+  tab = at_first_fork(level: each("small", "great"))
+
+  // Rain and a badge make the panels as large as they get.
+  swim(tab, ["Swim up left", "Drop back"])
+  wait(17s)
+  var misfits = List<(Int, Int)>()
+  for (width, height) in tightest_windows {
+    tab.resize(width, height)
+    if not fits(tab, F64(width), F64(height)) { misfits.push((width, height)) }
+  }
+
+  expect tab.has_text(css(".sky"), "A downpour") and misfits == []
 }
 
 test "nothing that's pressed at a fork breaks the page" {
