@@ -43,6 +43,7 @@ button:not(.primary):enabled:hover { background: #ffffff29 }
     "left mingled right" auto / minmax(0, 25rem) minmax(15rem, 1fr) minmax(0, 25rem);
   gap: 1rem;
   padding: 1.2rem;
+  overflow-y: auto;
   pointer-events: none;
   user-select: none;
 }
@@ -80,7 +81,7 @@ dialog.help { max-width: min(32rem, 100vw - 1.5rem); background: #082733 }
   .mingled { width: 100% }
 }
 
-@media (max-width: 40rem), (max-height: 34rem) {
+@media (max-width: 40rem), (max-height: 34rem), (max-width: 62rem) and (max-height: 56rem) {
   .swimming { gap: 0.4rem; padding: 0.5rem; font-size: 0.8rem }
   .swimming .panel { gap: 0.35rem; padding: 0.45rem 0.55rem }
   .swimming h2 { font-size: 1.15em }
@@ -91,7 +92,9 @@ dialog.help { max-width: min(32rem, 100vw - 1.5rem); background: #082733 }
   .prompt { padding: 0.3rem 0.8rem; font-size: 1.2em }
 }
 
-@media (max-height: 34rem) and (orientation: landscape) {
+/* A low window has no room for that, so its panels go in two rows. */
+@media (min-width: 35rem) and (max-width: 62rem) and (max-height: 40rem),
+  (min-width: 35rem) and (max-height: 34rem) {
   .swimming {
     grid-template:
       "memory prompt sky" 1fr

@@ -102,6 +102,15 @@ test "the panels fit each layout's tightest windows, and leave her in sight" {
   expect tab.has_text(css(".sky"), "A downpour") and misfits == []
 }
 
+test "in a window that's too small for the panels, they scroll" {
+  set_time_limit(2m)
+  tab = at_first_fork()
+  tab.resize(320, 256)
+  tab.scroll_by(css(".memory"), 0.0, 500.0)
+  button = tab.bounding_box("Drop back")
+  expect button.y >= 0.0 and button.y + button.height <= 256.0
+}
+
 test "nothing that's pressed at a fork breaks the page" {
   set_time_limit(3m)
   at_first_fork().run_random_steps(30)

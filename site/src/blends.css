@@ -28,4 +28,11 @@ b { color: var(--foreground); font-weight: 500; font-variant-numeric: tabular-nu
 .strip { display: flex; height: 6px; overflow: hidden; border-radius: 3px }
 .strip span { background: currentcolor; transition: width 0.8s ease-out }
 
+@media (max-width: 24rem) { .drop { width: 4em } }
+
+@media (max-width: 35rem) and (max-height: 40rem) {
+  .comparison { gap: 0.15rem; line-height: 1.1 }
+  .track { height: 0.9rem }
+}
+
 @media (prefers-reduced-motion: reduce) { .drop svg { animation: none } }
