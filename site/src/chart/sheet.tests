@@ -14,3 +14,30 @@ test "every stream winds from its mouth to its head, and stays on the sheet" (
     expect course.all(at => edge < at.x < side - edge and edge < at.y < side - edge)
   }
 }
+
+// Whether c and d are on opposite sides of the line through a and b.
+fn straddles(a: Point, b: Point, c: Point, d: Point) -> Bool {
+  (b - a).cross(c - a) * (b - a).cross(d - a) < -1e-6
+}
+
+fn crosses(one: [Point], other: [Point]) -> Bool {
+  for i in 1..one.size {
+    for j in 1..other.size {
+      (a, b, c, d) = (one[i - 1], one[i], other[j - 1], other[j])
+      if straddles(a, b, c, d) and straddles(c, d, a, b) { return true }
+    }
+  }
+
+  false
+}
+
+test "the two halves of great river 154 don't cross on the map" {
+  whole_river = Watershed(154, :great).quest.river
+  paper = Sheet { radius: Level.great.radius }
+  :fork(left, right) = whole_river.source else panic("the river has no fork")
+  for one in reaches_of(left) {
+    for other in reaches_of(right) {
+      expect not crosses(paper.course(one, 0.0), paper.course(other, 0.0))
+    }
+  }
+}
