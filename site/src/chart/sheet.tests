@@ -41,3 +41,32 @@ test "the two halves of great river 154 don't cross on the map" {
     }
   }
 }
+
+// The names of any two reaches that cross as they're drawn, or that touch with no fork in common.
+fn false_junction(number: RiverNumber, level: Level) -> Text? {
+  whole_river = Watershed(number, level).quest.river
+  paper = Sheet { radius: level.radius }
+  reaches = reaches_of(whole_river)
+  courses = reaches.map(reach => paper.course(reach, 0.0))
+  widths = reaches.map(reach => width_of(reach))
+  for i, one in reaches {
+    for j, other in reaches[..i] {
+      share_a_fork = one.mouth == other.mouth or one.mouth == other.head
+      banks = (widths[i] + widths[j]) / 2.0
+      touch = courses[i].any(a => courses[j].any(b => (a - b).length() < banks))
+      if crosses(courses[i], courses[j]) or (touch and not share_a_fork) {
+        return "{one.name} and {other.name}"
+      }
+    }
+  }
+
+  none
+}
+
+test "as they're drawn, streams meet at their forks and nowhere else" (
+  number: RiverNumber,
+  level: Level,
+) {
+  set_time_limit(2m)
+  expect false_junction(number, level) is none
+}
