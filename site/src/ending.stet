@@ -3,7 +3,7 @@ import browser
 import extra/zoomable { Zoomable }
 import ./brush { Brush }
 import ./chart/chart
-import ./chart/sheet
+import ./chart/sheet { Sheet }
 import ./play
 import ./rules/logbook { Choice }
 import ./rules/watershed { Level }
@@ -44,14 +44,15 @@ pub view Ending() {
 
 fn unfold(canvas: HTMLCanvasElement) {
   brush = Brush { pen: canvas.get_context("2d") else return }
+  paper = Sheet(play.world.quest.river, play.world.level.radius)
   began = await Window.next_frame()
   while not Window.matches_media("(prefers-reduced-motion: reduce)") {
     seconds = (await Window.next_frame() - began) / 1000.0
     if seconds >= chart.seconds_to_draw { break }
-    chart.paint(brush, play.world, play.journey, seconds)
+    chart.paint(brush, paper, play.world, play.journey, seconds)
   }
 
-  chart.paint(brush, play.world, play.journey, chart.seconds_to_draw)
+  chart.paint(brush, paper, play.world, play.journey, chart.seconds_to_draw)
 }
 
 view Totals() {

@@ -17,8 +17,7 @@ pub const seconds_to_draw = 7.0
 const trail_color = rgb(96, 205, 255)
 const home_color = rgb(255, 226, 170)
 
-pub fn paint(brush: Brush, world: Watershed, trip: Journey, seconds: F64) {
-  paper = Sheet { radius: world.level.radius }
+pub fn paint(brush: Brush, paper: Sheet, world: Watershed, trip: Journey, seconds: F64) {
   whole_river = trip.quest.river
   legs = logbook.legs(trip)
   country.paint(brush, paper, world.lands)

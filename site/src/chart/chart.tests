@@ -10,10 +10,10 @@ with test_tabs
 // `zoom` is how many of the screen's pixels there are to one of the sheet's.
 data DrawnMap { tab: BrowserTab, paper: Sheet, zoom: F64 }
 
-fn DrawnMap.new(tab: BrowserTab, radius: F64) -> DrawnMap {
+fn DrawnMap.new(tab: BrowserTab, world: Watershed) -> DrawnMap {
   DrawnMap {
     tab,
-    paper: Sheet { radius },
+    paper: Sheet(world.quest.river, world.level.radius),
     zoom: tab.bounding_box(css(".chart")).width / sheet.side,
   }
 }
@@ -73,7 +73,7 @@ test "the map has every stream in its own taste, and a trail for each way that s
   set_time_limit(4m)
   tab = at_ending_after_detour()
   wait(8s)
-  map = DrawnMap(tab, 8.0)
+  map = DrawnMap(tab, Watershed(1, :small))
   whole_river = Watershed(1, :small).quest.river
   detour: List<List<Side>> = [[:right], [:right, :right]]
   homeward: List<List<Side>> = [[], [:left], [:left, :right], [:left, :right, :left]]
@@ -94,7 +94,7 @@ test "a great river's map has every stream too, and at once for someone who want
   tab.set_reduced_motion(true)
   for side in quest.way_home { swim(tab, ["Swim up {side.name}"]) }
   wait(5s)
-  map = DrawnMap(tab, 16.0)
+  map = DrawnMap(tab, Watershed(1, :great))
   reaches = reaches_of(quest.river)
   expect reaches.size == 67
   expect reaches.filter(reach => not map.shows_stream(reach)).map(reach => reach.name) == []

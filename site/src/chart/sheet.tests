@@ -5,8 +5,9 @@ test "every stream winds from its mouth to its head, and stays on the sheet" (
   number: RiverNumber,
   level: Level,
 ) {
-  paper = Sheet { radius: level.radius }
-  for reach in reaches_of(Watershed(number, level).quest.river) {
+  whole_river = Watershed(number, level).quest.river
+  paper = Sheet(whole_river, level.radius)
+  for reach in reaches_of(whole_river) {
     course = paper.course(reach, 0.0)
     expect (course[0] - paper.place(reach.mouth)).length() < 1e-6
     expect (course[course.size - 1] - paper.place(reach.head)).length() < 1e-6
@@ -33,7 +34,7 @@ fn crosses(one: [Point], other: [Point]) -> Bool {
 
 test "the two halves of great river 154 don't cross on the map" {
   whole_river = Watershed(154, :great).quest.river
-  paper = Sheet { radius: Level.great.radius }
+  paper = Sheet(whole_river, Level.great.radius)
   :fork(left, right) = whole_river.source else panic("the river has no fork")
   for one in reaches_of(left) {
     for other in reaches_of(right) {
@@ -45,7 +46,7 @@ test "the two halves of great river 154 don't cross on the map" {
 // The names of any two reaches that cross as they're drawn, or that touch with no fork in common.
 fn false_junction(number: RiverNumber, level: Level) -> Text? {
   whole_river = Watershed(number, level).quest.river
-  paper = Sheet { radius: level.radius }
+  paper = Sheet(whole_river, level.radius)
   reaches = reaches_of(whole_river)
   courses = reaches.map(reach => paper.course(reach, 0.0))
   widths = reaches.map(reach => width_of(reach))

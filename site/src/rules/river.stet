@@ -124,6 +124,12 @@ pub fn Reach.at(self, turns: [Side]) -> read Reach {
 
 pub fn Reach.kilometers(self) -> F64 { (@head - @mouth).length() }
 
+// This reach, and all those above it.
+pub fn Reach.reaches(self) -> List<Reach> {
+  :fork(left, right) = @source else return [self]
+  [self] + left.reaches() + right.reaches()
+}
+
 // The turns to each spring, from the leftmost to the rightmost.
 pub fn Reach.ways_to_springs(self) -> List<List<Side>> {
   :fork(left, right) = @source else return [[]]
