@@ -99,3 +99,12 @@ test "a great river's map has every stream too, and at once for someone who want
   expect reaches.size == 67
   expect reaches.filter(reach => not map.shows_stream(reach)).map(reach => reach.name) == []
 }
+
+test "her fifth swim up a stream is still drawn beside it" {
+  whole_river = Watershed(1, :small).quest.river
+  paper = Sheet(whole_river, 8.0)
+  var legs = List<Leg>()
+  for i in 0..10 { legs.push(Leg { turns: [:right], is_upstream: i % 2 == 0 }) }
+  course = paper.course(whole_river.at([:right]), 0.0)
+  expect trail(paper, whole_river, legs).all(at => course.any(near => (at - near).length() < 40.0))
+}
