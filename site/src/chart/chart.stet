@@ -58,15 +58,15 @@ fn paint_streams(brush: Brush, paper: Sheet, reach: Reach, grown: F64) {
   }
 }
 
-// Her trail goes up one side of a stream and comes down the other, further out each time that she
-// returns to it.
+// Her trail goes up one side of a stream and comes down the other. If she returns to it, that's
+// drawn further out, but all her returns share a lane, or they'd spread to other streams.
 fn trail(paper: Sheet, whole_river: Reach, legs: [Leg]) -> List<Point> {
   proved require every leg in legs { stays_in(whole_river, leg.turns) }
 
   var points = List<Point>()
   for i, leg in legs {
     reach = whole_river.at(leg.turns)
-    gap = width_of(reach) / 2.0 + 14.0 * F64(1 + legs[..i].count(earlier => earlier == leg))
+    gap = width_of(reach) / 2.0 + if legs[..i].has(leg) { 28.0 } else { 14.0 }
     course = if leg.is_upstream {
       paper.course(reach, gap)
     } else {
