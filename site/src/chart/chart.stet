@@ -7,9 +7,10 @@ import ../rules/logbook { Leg }
 import ../rules/point { Point }
 import ../rules/river { Reach, stays_in }
 import ../rules/taste { Flavor }
-import ../rules/watershed { Watershed }
+import ../rules/watershed { Land, Watershed }
 import ./country
-import ./sheet { Sheet, label, width_of }
+import ./label { Label }
+import ./sheet { Sheet, width_of }
 
 // The streams spread up from the sea, and then her trail follows them.
 pub const seconds_to_draw = 7.0
@@ -22,18 +23,28 @@ pub fn paint(brush: Brush, paper: Sheet, world: Watershed, trip: Journey, second
   legs = logbook.legs(trip)
   country.paint(brush, paper, world.lands)
   paint_streams(brush, paper, whole_river, 3.0 * seconds)
-  country.name_lands(brush, paper, world.lands)
 
   swum = ramp(seconds, 1.0, seconds_to_draw)
   brush.dashes(first_part(trail(paper, whole_river, legs), swum), 8.0, trail_color.css())
+  if swum == 1.0 { mark_home(brush, paper.place(trip.quest.home_stream().head)) }
+  for name in labels(paper, world.lands, trip, swum) { name.paint(brush) }
+}
+
+// The names of the lands, and of the springs that she reached in this fraction of her journey.
+fn labels(paper: Sheet, lands: [Land], trip: Journey, swum: F64) -> List<Label> {
+  var found = country.land_labels(paper, lands)
+  legs = logbook.legs(trip)
   for leg in first_part(legs, swum) {
-    reach = whole_river.at(leg.turns)
+    reach = trip.quest.river.at(leg.turns)
+    at = paper.place(reach.head)
     if leg.turns == trip.quest.way_home {
-      mark_home(brush, paper.place(reach.head), reach.name)
+      found.push(Label("{reach.name} (home)", at - Point { y: 68.0 }, home_color))
     } else if leg.is_upstream and reach.source is :spring(_) {
-      label(brush, reach.name, paper.place(reach.head) - Point { y: 46.0 }, trail_color)
+      found.push(Label(reach.name, at - Point { y: 46.0 }, trail_color))
     }
   }
+
+  found
 }
 
 fn first_part<T>(items: [T], fraction: F64) -> [T] {
@@ -79,10 +90,9 @@ fn trail(paper: Sheet, whole_river: Reach, legs: [Leg]) -> List<Point> {
   points
 }
 
-fn mark_home(brush: Brush, at: Point, name: Str) {
+fn mark_home(brush: Brush, at: Point) {
   brush.glow(at, 130.0, home_color, 0.6)
   brush.ring(at, 32.0, 32.0, 4.0, home_color.css())
   brush.load(home_color.css())
   brush.oval(at, 17.0, 17.0)
-  label(brush, "{name} (home)", at - Point { y: 68.0 }, home_color)
 }

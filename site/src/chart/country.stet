@@ -6,7 +6,8 @@ import ../rules/easing { scatter }
 import ../rules/point { Point }
 import ../rules/taste { Flavor }
 import ../rules/watershed { Land }
-import ./sheet { Sheet, label, side }
+import ./label { Label }
+import ./sheet { Sheet, side }
 
 const foam = rgb(150, 205, 230)
 
@@ -62,23 +63,19 @@ fn paint_sea(brush: Brush, paper: Sheet) {
   bar = Point { x: 70.0, y: side - 34.0 }
   five_kilometers = Point { x: 5.0 * paper.pixels_per_kilometer() }
   brush.line([bar, bar + five_kilometers], 4.0, foam.css())
-  label(brush, "5 km", bar + five_kilometers / 2.0 - Point { y: 30.0 }, foam)
-  label(brush, "The sea", Point { x: 0.66 * side, y: side - 55.0 }, foam)
+  Label("5 km", bar + five_kilometers / 2.0 - Point { y: 30.0 }, foam).paint(brush)
+  Label("The sea", Point { x: 0.66 * side, y: side - 55.0 }, foam).paint(brush)
 }
 
 // Each land's name goes in its own corner of the map, clear of the streams.
-pub fn name_lands(brush: Brush, paper: Sheet, lands: [Land]) {
-  for land in lands {
+pub fn land_labels(paper: Sheet, lands: [Land]) -> List<Label> {
+  lands.map(land => {
     corner = Point {
       x: (0.86).copysign(land.center.x),
       y: if land.center.y > paper.radius { 1.96 } else { 0.24 },
     }
 
-    label(
-      brush,
-      "The {land.flavor.land}",
-      paper.place(corner * paper.radius),
-      color.of_flavor(land.flavor),
-    )
-  }
+    at = paper.place(corner * paper.radius)
+    Label("The {land.flavor.land}", at, color.of_flavor(land.flavor))
+  })
 }

@@ -1,8 +1,6 @@
 // Where things go on the map, which is a square of pixels with the sea along the bottom.
-import browser
 import math { pi, tau }
-import ../brush { Brush }
-import ../color { Color, rgb }
+import ../color { rgb }
 import ../rules/easing { scatter }
 import ../rules/point { Point }
 import ../rules/river { Reach }
@@ -68,19 +66,4 @@ pub fn Sheet.course(self, reach: Reach, offset: F64) -> List<Point> {
   List.filled_by(points_in_a_course, i => {
     mouth.toward(head, F64(i) / F64(points_in_a_course - 1)) + right * (offset + winding.sways[i])
   })
-}
-
-// Words that can be read over anything, and that stay on the sheet.
-pub fn label(brush: Brush, words: Str, at: Point, tint: Color) {
-  pen = brush.pen
-  pen.font = "italic 44px 'Iowan Old Style', Palatino, Georgia, serif"
-  pen.text_align = :center
-  pen.text_baseline = :middle
-  margin = pen.measure_text(words).width / 2.0 + 30.0
-  (x, y) = (at.x.clamp(margin, side - margin), at.y.clamp(36.0, side - 36.0))
-  pen.line_width = 12
-  pen.stroke_style = night.css(0.9)
-  pen.stroke_text(words, x, y)
-  brush.load(tint.css())
-  pen.fill_text(words, x, y)
 }
