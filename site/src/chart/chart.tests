@@ -139,3 +139,19 @@ test "however she wanders, her trail is within 30 pixels of a stream that she sw
     expect streams.any(((course, bank)) => course.any(near => (at - near).length() < bank + 30.0))
   }
 }
+
+fn are_apart(one: Label, other: Label) -> Bool {
+  (left, right) = if one.center.x < other.center.x { (one, other) } else { (other, one) }
+  end_of_left = left.center.x + label.width_for(left.words) / 2.0
+  start_of_right = right.center.x - label.width_for(right.words) / 2.0
+  end_of_left <= start_of_right or (one.center.y - other.center.y).abs() >= 44.0
+}
+
+test "the spring next to home can be read on great river 27" {
+  world = Watershed(27, :great)
+  way = world.quest.way_home
+  trip =
+    wander(world, way[..5].map(side => some(side)) + [some(way[5].other()), none, some(way[5])])
+  names = labels(Sheet(world.quest.river, 16.0), world.lands, trip, 1.0)
+  expect names.size == 6 and are_apart(names[4], names[5])
+}
