@@ -155,3 +155,24 @@ test "the spring next to home can be read on great river 27" {
   names = labels(Sheet(world.quest.river, 16.0), world.lands, trip, 1.0)
   expect names.size == 6 and are_apart(names[4], names[5])
 }
+
+test "whichever springs she tries, home is named, and no name covers another" (
+  number: RiverNumber,
+  level: Level,
+  tries: List<u8>,
+) {
+  set_time_limit(2m)
+  world = Watershed(number, level)
+  ways = world.quest.river.ways_to_springs().filter(way => way != world.quest.way_home)
+  var moves = List<Side?>()
+  for nth in tries {
+    way = ways[Int(nth) % ways.size]
+    for side in way { moves.push(side) }
+    for _ in way { moves.push(none) }
+  }
+
+  for side in world.quest.way_home { moves.push(side) }
+  names = labels(Sheet(world.quest.river, level.radius), world.lands, wander(world, moves), 1.0)
+  expect names.any(name => name.words == "{world.quest.home_stream().name} (home)")
+  for i, name in names { expect names[..i].all(other => are_apart(name, other)) }
+}
