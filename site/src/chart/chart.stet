@@ -26,25 +26,31 @@ pub fn paint(brush: Brush, paper: Sheet, world: Watershed, trip: Journey, second
 
   swum = ramp(seconds, 1.0, seconds_to_draw)
   brush.dashes(first_part(trail(paper, whole_river, legs), swum), 8.0, trail_color.css())
-  if swum == 1.0 { mark_home(brush, paper.place(trip.quest.home_stream().head)) }
   for name in labels(paper, world.lands, trip, swum) { name.paint(brush) }
+  if swum == 1.0 { mark_home(brush, paper.place(trip.quest.home_stream().head)) }
 }
 
 // The names of the lands, and of the springs that she reached in this fraction of her journey.
+// A wrong spring goes without if there's no room, since the list of her choices names it too.
 fn labels(paper: Sheet, lands: [Land], trip: Journey, swum: F64) -> List<Label> {
-  var found = country.land_labels(paper, lands)
+  var placed = country.land_labels(paper, lands)
+
+  // Home's name is the last to show, but it has the first pick of places.
+  stream = trip.quest.home_stream()
+  home = label.beside("{stream.name} (home)", paper.place(stream.head), 46.0, home_color, placed)
+    else panic("the lands' names leave no room for home's")
+  placed.push(home)
+
   legs = logbook.legs(trip)
   for leg in first_part(legs, swum) {
     reach = trip.quest.river.at(leg.turns)
-    at = paper.place(reach.head)
-    if leg.turns == trip.quest.way_home {
-      found.push(Label("{reach.name} (home)", at - Point { y: 68.0 }, home_color))
-    } else if leg.is_upstream and reach.source is :spring(_) {
-      found.push(Label(reach.name, at - Point { y: 46.0 }, trail_color))
-    }
+    is_wrong_spring = reach.source is :spring(_) and leg.turns != trip.quest.way_home
+    if not is_wrong_spring or placed.any(other => other.words == reach.name) { continue }
+    name = label.beside(reach.name, paper.place(reach.head), 24.0, trail_color, placed)
+    placed.push(name else continue)
   }
 
-  found
+  placed.filter(name => name != home or swum == 1.0)
 }
 
 fn first_part<T>(items: [T], fraction: F64) -> [T] {

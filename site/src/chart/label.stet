@@ -7,7 +7,7 @@ import ./sheet { side }
 
 pub type Label { pub readonly words: Text, pub readonly center: Point, tint: Color }
 
-pub const height = 44.0
+const height = 44.0
 
 // Words are squeezed to this if their font is wider, so a label's place doesn't depend on the font.
 pub fn width_for(words: Str) -> F64 { 23.0 * F64(words.char_count()) }
@@ -16,6 +16,22 @@ pub fn Label.new(words: Str, at: Point, tint: Color) -> Label {
   margin = width_for(words) / 2.0 + 30.0
   center = Point { x: at.x.clamp(margin, side - margin), y: at.y.clamp(36.0, side - 36.0) }
   Label { words, center, tint }
+}
+
+// A label that's `gap` pixels from `at`, on the first side of it that the others have left free.
+pub fn beside(words: Str, at: Point, gap: F64, tint: Color, others: [Label]) -> Label? {
+  (up, right) = (Point { y: -gap - height / 2.0 }, Point { x: gap + width_for(words) / 2.0 })
+  for offset in [up, right, -right, -up] {
+    placed = Label(words, at + offset, tint)
+    if not others.any(other => other.overlaps(placed)) { return placed }
+  }
+
+  none
+}
+
+fn Label.overlaps(self, other: Label) -> Bool {
+  apart = @center - other.center
+  apart.x.abs() < (width_for(@words) + width_for(other.words)) / 2.0 and apart.y.abs() < height
 }
 
 pub fn Label.paint(self, brush: Brush) {
