@@ -1,5 +1,5 @@
 import test_tabs { css, wait }
-import ./steps { at_first_fork, at_sea }
+import ./steps { at_first_fork, at_sea, swim }
 
 with test_tabs
 
@@ -28,4 +28,16 @@ test "starting over from the help gives a fresh game that isn't paused" {
   tab.click("Swim in from the sea")
   wait(8s)
   expect tab.is_visible("Taste left")
+}
+
+test "the ? key holds back the ending while she's at home" {
+  set_time_limit(2m)
+  tab = at_first_fork()
+  swim(tab, ["Swim up left", "Swim up right", "Swim up left"])
+  tab.press("?")
+  wait(6s)
+  expect tab.is_visible("How to find home")
+  tab.press("escape")
+  wait(6s)
+  expect tab.is_visible("Home is the Shadow Burn")
 }
