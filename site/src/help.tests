@@ -1,4 +1,4 @@
-import test_tabs { css, wait }
+import test_tabs { BrowserTab, css, wait }
 import ./steps { at_first_fork, at_sea, swim }
 
 with test_tabs
@@ -40,4 +40,32 @@ test "the ? key holds back the ending while she's at home" {
   tab.press("escape")
   wait(6s)
   expect tab.is_visible("Home is the Shadow Burn")
+}
+
+fn check_help_key(tab: BrowserTab) {
+  has_button = tab.is_visible("Pause and help")
+  tab.press("?")
+  expect tab.is_visible("How to find home") == has_button
+  tab.press("escape")
+}
+
+test "from the sea to the ending, the ? key works just where its button does" {
+  set_time_limit(3m)
+  tab = at_sea()
+  buttons = [
+    "Swim in from the sea", "Swim up right", "Swim up right", "Drop back", "Drop back",
+    "Swim up left", "Swim up right", "Swim up left",
+  ]
+
+  check_help_key(tab)
+  for button in buttons {
+    tab.click(button)
+    check_help_key(tab)
+    wait(7s)
+    check_help_key(tab)
+  }
+
+  wait(6s)
+  expect tab.is_visible("Home is the Shadow Burn")
+  check_help_key(tab)
 }
