@@ -25,7 +25,7 @@ table side_for(key: Str) -> Side? {
 }
 
 pub fn press_key(event: KeyEvent) {
-  if play.place is :at_sea | :at_home or event.alt or event.ctrl or event.meta { return }
+  if play.place == :at_sea or play.is_over or event.alt or event.ctrl or event.meta { return }
   if side_for(event.key) is some(side) {
     event.prevent_default()
     hold_arrows(@held_arrows.filter(other => other != side) + [side])
