@@ -66,3 +66,14 @@ test "an up arrow that has been down all along doesn't choose for her" {
   tab.key_repeat("up")
   expect current(tab) == "River Brora"
 }
+
+test "a second thumb goes on steering when the first is lifted" {
+  set_time_limit(2m)
+  tab = at_first_fork()
+  tab.finger_down(css(".underwater"), 300.0, 400.0)
+  tab.finger_down(css(".underwater"), 640.0, 400.0, finger: 2)
+  tab.finger_up()
+  tab.finger_move(css(".underwater"), 1000.0, 400.0, finger: 2)
+  wait(2s)
+  expect current(tab) == "Forge Brook"
+}
