@@ -77,3 +77,33 @@ test "a second thumb goes on steering when the first is lifted" {
   wait(2s)
   expect current(tab) == "Forge Brook"
 }
+
+type Interruption = tap | click | right_click | hover
+
+test "she follows a finger that's down, whatever another pointer does" {
+  set_time_limit(2m)
+  tab = at_first_fork()
+  water = css(".underwater")
+  var lost_by = List<Interruption>()
+  for interruption in Interruption.all {
+    tab.finger_down(water, 300.0, 400.0)
+    wait(2s)
+    match interruption {
+      :tap => {
+        tab.finger_down(water, 200.0, 400.0, finger: 2)
+        tab.finger_up(finger: 2)
+      }
+      :click => tab.click(water)
+      :right_click => tab.right_click(water)
+      :hover => {}
+    }
+
+    tab.finger_move(water, 1000.0, 400.0)
+    tab.point_at(water, 200.0, 400.0)
+    wait(2s)
+    if current(tab) != "Forge Brook" { lost_by.push(interruption) }
+    tab.finger_up()
+  }
+
+  expect lost_by == []
+}
