@@ -16,7 +16,9 @@ var listener = shortcuts.Listener()
 
 // If both arrows are down, the later one wins.
 var held_arrows: List<Side> = []
-var is_dragging = false
+
+// The ids of the fingers, or the mouse, that are down on the water.
+var dragging: List<Int> = []
 
 table side_for(key: Str) -> Side? {
   "ArrowLeft"  => :left
@@ -51,7 +53,7 @@ pub fn show_help() {
 
 pub fn let_go() {
   hold_arrows([])
-  release_pointer()
+  @dragging = []
 }
 
 pub fn release_key(event: KeyEvent) {
@@ -73,15 +75,15 @@ task let_go_on_blur {
 }
 
 pub fn press_pointer(event: PointerEvent) {
-  @is_dragging = event.button == 0
+  if event.button == 0 { @dragging.push(event.id) }
   move_pointer(event)
 }
 
 // The width of the window stands for the width of the river.
 pub fn move_pointer(event: PointerEvent) {
-  if @is_dragging {
+  if @dragging.has(event.id) {
     play.steer(:toward((2.0 * event.x / event.width - 1.0).clamp(-1.0, 1.0)))
   }
 }
 
-pub fn release_pointer() { @is_dragging = false }
+pub fn release_pointer(event: PointerEvent) { @dragging.retain(id => id != event.id) }

@@ -15,8 +15,8 @@ pub view Underwater() {
     aria-label="The river, under water"
     on.pointerdown={controls.press_pointer(event)}
     on.pointermove={controls.move_pointer(event)}
-    on.pointerup={controls.release_pointer()}
-    on.pointercancel={controls.release_pointer()}
+    on.pointerup={controls.release_pointer(event)}
+    on.pointercancel={controls.release_pointer(event)}
     on.mount={await animate(element)}
   ></canvas>
 }
