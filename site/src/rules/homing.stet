@@ -6,8 +6,8 @@ import ./weather { Weather, flow_in }
 // By how many points of likeness the current from home has to beat the other.
 pub type Margin = Int where 3 <= it <= 100
 
-// Home's own water has to be at least this percent of the current that carries it. Otherwise the
-// likeness would be a coincidence, and not a trace.
+// Home's own water has to be at least this percent of the current that carries it. That's not
+// always enough to move a whole percent, so the lead may be owed to home's neighbors.
 const faintest_trace = 2
 
 pub type Quest {

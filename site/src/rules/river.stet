@@ -12,6 +12,8 @@ pub table Side.other(self) -> Side {
   :right => :left
 }
 
+claim every side: Side { side.other() != side }
+
 pub data Spring { dry_flow: Int, taste: Taste } where dry_flow > 0
 
 pub type Source = spring(Spring) | fork(left: Reach, right: Reach)
