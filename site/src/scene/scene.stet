@@ -74,7 +74,7 @@ pub fn Scene.paint(self, brush: Brush, width: F64, height: F64, run: Game) {
   }
 
   quest = run.journey.quest
-  around = Surroundings(quest.river, run.route, eye.z, run.sky())
+  around = in_view(run)
   light.paint_water(brush, eye, @sun())
   var z = (eye.z + camera.farthest).floor()
   while z > eye.z + camera.nearest {
@@ -89,6 +89,10 @@ pub fn Scene.paint(self, brush: Brush, width: F64, height: F64, run: Game) {
 
   @pose(run).paint(brush, eye)
   light.paint_sunbeams(brush, eye, @sun())
+}
+
+fn in_view(run: Game) -> Surroundings {
+  Surroundings(run.journey.quest.river, run.route, run.salmon.z - camera.behind_her, run.sky())
 }
 
 // She reddens as she climbs, whether or not she's going the right way.

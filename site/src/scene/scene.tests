@@ -1,0 +1,37 @@
+import test_tabs { BrowserTab, css }
+import ../rules/samples { small_quest }
+import ../steps { at_first_fork, swim }
+
+test "the ribbons follow the weather of the game" {
+  var run = Game(small_quest(), 4)
+  run.start()
+  for _ in 0..400 { run.advance(0.1) }
+
+  // A downpour on the moors swells Bog Burn from 300 to 828, and leaves the others at 600 and 100.
+  expect in_view(run).currents[1].share == 600.0 / 1528.0
+}
+
+// How many pixels look like pine, and how many like peat or iron, in some columns of open water.
+fn green_and_warm(tab: BrowserTab, from_x: Int) -> (Int, Int) {
+  var green = 0, warm = 0
+  for x in from_x..from_x + 400 by 40 {
+    for y in 200..420 by 3 {
+      pixel = tab.color_at(css(".underwater"), F64(x), F64(y))
+      if pixel.g > 130 and pixel.g > pixel.r + 70 and pixel.g > pixel.b + 25 { green += 1 }
+      if pixel.r > 100 and pixel.r > pixel.b + 25 { warm += 1 }
+    }
+  }
+
+  (green, warm)
+}
+
+test "each side of the pool has its own current's colors" with test_tabs {
+  set_time_limit(3m)
+  tab = at_first_fork()
+
+  // Shadow Burn, on the left, is 85% pine. The Brora, on the right, is 61% peat and iron.
+  swim(tab, ["Swim up left", "Swim up right"])
+  (left_green, left_warm) = green_and_warm(tab, 100)
+  (right_green, right_warm) = green_and_warm(tab, 820)
+  expect left_green > 3 * left_warm and right_warm > right_green
+}
