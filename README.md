@@ -11,6 +11,20 @@ one has been tried only in Chromium.
     stet prove          # proves the claims
     stet test           # runs the tests, some of which need Chromium
 
+## Open questions
+
+- **Must home's own water show in each sample?** Today the homeward current only has to be clearly the
+  more like home, and carry 2% of its flow from there. Its lead may be owed to home's neighbors. On
+  about 22% of great rivers, 5% of long ones and 0.2% of small ones, some sample on the way would read
+  the same in dry weather if home dried up. The first fork of great river 1 is one. She still gets
+  home by taste, and a stricter rule would change thousands of addresses.
+- **How different must other springs be?** None has exactly home's taste, but on about 200 rivers one
+  is 98% or 99% like it. She meets it only after a wrong turn. A wider gap would change those rivers.
+- **May a rounded percent lie outside those that it's mixed from?** At the first fork of small river
+  101, both currents show 10% iron, and their mixture's strip has 11%, which a screen reader reads
+  out. The mixing is exact, and this comes of rounding so that the four add up to 100. The strip could
+  round each by itself, and then wouldn't always add up.
+
 ## Playing
 
 | To | Press | Or |
@@ -62,8 +76,8 @@ These are **proved**, for any river whose numbers don't overflow. One that did w
   both likenesses in the weather of that moment.
 
 The proofs stop at the search for a river, at how her body moves, and at what the views and canvases
-draw. They share `Taste.percent` and the table of how much rain swells a stream with the code. So
-these are **only tested**.
+draw. They share `Taste.percent`, the table of how much rain swells a stream, the forecast and the
+test of whether she's in a pool with the code. So these are **only tested**.
 
 - Every river number finds a home, at each size, and asks for a lead of 10 points on a small river and
   6 on a long one. The test tries them all. That a home keeps the lead that was asked for is proved.
@@ -75,15 +89,19 @@ these are **only tested**.
   hand at one fork, and with a plain model at each stop of a detour on a small river and of a whole
   game on a great one, dry and in rain. After each event, the page's river is the one that she swims.
 - The ribbons in the water are given each current's share of the flow, dry and in rain, and roughly
-  its taste. Their pixels aren't checked, nor that the scene passes them the current weather.
+  its taste. Their pixels are checked at one fork, and only for which colors prevail on each side.
 - She moves without jumps and always reaches the pool that her turns lead to, and the keys, the
   pointer, touch and pausing work.
+- The panels fit, and leave the middle of the pool in sight, in 16 windows from 320 by 568 up. In a
+  smaller one they may overlap, and can be scrolled.
 - The ending's totals, and the words of its list, match the journey.
 - The map has every stream, striped with its own taste. That's read from the pixels of one small river
   and one great one, for stripes at least 2 pixels wide. On the small one, her trail goes up and down
   just the streams that she did.
-- Streams stay on the map, and never cross when taken as straight lines. With the winding that the
-  map adds, they can touch.
+- Streams stay on the map and never cross, and only those that share a fork touch. Her trail stays
+  beside the streams that she swam, though where two run close, it's beside both.
+- The map names home, and no spring's name covers another, or a land's. A wrong spring's is left off
+  if there's no room.
 
 Overflow, and any index that the compiler can't prove safe, are **checked at run time**.
 
