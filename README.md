@@ -2,7 +2,8 @@
 
 A salmon remembers only the taste of the stream where she hatched: a blend of peat, chalk, iron and
 pine. Swim her in from the sea, taste both currents at each fork, and follow the one that's more like
-home. The ending is a map of the whole watershed, with her wanderings on it.
+home. She has only so much strength, and what's left of it goes into her eggs. The ending is a map of
+the whole watershed, with her wanderings on it.
 
 It's a web page that draws on a 2D canvas, written in Stet. Stet's pages are experimental, and this
 one has been tried only in Chromium.
@@ -11,20 +12,6 @@ one has been tried only in Chromium.
     stet prove          # proves the claims
     stet test           # runs the tests, some of which need Chromium
 
-## Open questions
-
-- **Must home's own water show in each sample?** Today the homeward current only has to be clearly the
-  more like home, and carry 2% of its flow from there. Its lead may be owed to home's neighbors. On
-  about 22% of great rivers, 5% of long ones and 0.2% of small ones, some sample on the way would read
-  the same in dry weather if home dried up. The first fork of great river 1 is one. She still gets
-  home by taste, and a stricter rule would change thousands of addresses.
-- **How different must other springs be?** None has exactly home's taste, but on about 200 rivers one
-  is 98% or 99% like it. She meets it only after a wrong turn. A wider gap would change those rivers.
-- **May a rounded percent lie outside those that it's mixed from?** At the first fork of small river
-  101, both currents show 10% iron, and their mixture's strip has 11%, which a screen reader reads
-  out. The mixing is exact, and this comes of rounding so that the four add up to 100. The strip could
-  round each by itself, and then wouldn't always add up.
-
 ## Playing
 
 | To | Press | Or |
@@ -32,19 +19,44 @@ one has been tried only in Chromium.
 | Drift into a current, and taste it | ← or →, held | Drag across the water, or press Taste |
 | Swim up a branch | ↑, while she's in its current | Swim up |
 | Go back one fork | ↓ | Drop back |
-| Get a hint, which the ending counts | H | Hint |
+| Get a hint, which costs strength | H | Hint |
 | Pause, and read the help | ? | The ? button |
 
 Each sample's bars lie over outlines of what she remembers. Its *likeness* is how much of those
 outlines it fills, from 0 to 100. A small river shows that number, and on the others you judge it.
 
 There's a storm each minute, over one kind of land. It swells the streams that drain that land, and
-the samples that she has already taken change with the water. She can't lose: at a wrong spring she's
-told how many forks back she went wrong. The map and the last screen's share of the water are for dry
-weather.
+the samples that she has already taken change with the water. At a wrong spring she's told how many
+forks back she went wrong. The map and the last screen's share of the water are for dry weather.
 
 There are 9,999 rivers of each of three sizes. The address names the river, so a friend can swim the
-same one. Nothing is saved, and a reload starts again at sea.
+same one. Only the bests are saved, and a reload starts again at sea.
+
+## Strength and eggs
+
+- **Costs.** A branch costs 10 times its flow now, divided by its dry flow, rounded up. She pays as she
+  sets off, every time. A hint costs 8, once for each fork. All else is free, and nothing restores her.
+- **She starts** with 10, plus the most that each branch on the way home can cost in any weather.
+- **Refusals.** A branch that costs more than she has is refused, and so is a hint that would leave her
+  less than 10. That changes nothing. The page says why for six seconds, or until it's no longer so.
+- **Spent.** If she reaches any pool but home with less than 10, the clock stops, she can't be moved or
+  steered, and the ending follows. Reaching home with 0 is a win.
+- **Eggs.** At home she lays 3,000, plus 50 for each point of strength left, less 10 for each second of
+  the ending's Time, and never fewer than 500.
+- **Best.** The browser keeps the most eggs for each river number and size, from the moment that she's
+  home. A spent salmon's ending gives the best as a bare number, since it has no word of eggs. If the
+  record can't be read or written, the game still plays.
+- **The map** marks home, and where she stopped if she was spent. It numbers the forks where she chose
+  as the list does, counting from the sea, so two forks on different branches can share a number.
+
+## Limits
+
+- **"Told apart" is about the two currents.** The homeward one's lead may be owed to home's neighbors.
+  On about 22% of great rivers, 5% of long ones and 0.2% of small ones, some sample on the way would
+  read the same in dry weather if home dried up. The first fork of great river 1 is one.
+- **A wrong spring need only differ from home.** On about 200 rivers, one is 98% or 99% like it.
+- **The four percents always add up to 100,** so a rounded one may lie outside those that it's mixed
+  from. At the first fork of small river 101, both currents show 10% iron, and their mixture 11%.
 
 ## The rules
 
