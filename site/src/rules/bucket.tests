@@ -42,3 +42,11 @@ pub fn Bucket.tastes_of(self, shown: [Int]) -> Bool {
   if shown.size != 4 or shown.sum() != 100 { return false }
   Flavor.all.all(flavor => (F64(shown[Int(flavor)]) - @percents[Int(flavor)]).abs() < 1.0)
 }
+
+// What it costs to swim up a reach: how many tenths of its dry flow it takes to cover its flow now.
+pub fn cost(reach: Reach, sky: Weather) -> Int {
+  (now, dry) = (Bucket(reach, sky).flow, Bucket(reach, :dry).flow)
+  var tenths = 0
+  while tenths * dry < 10 * now { tenths += 1 }
+  tenths
+}

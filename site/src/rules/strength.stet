@@ -1,0 +1,46 @@
+// What swimming costs her, and how much strength she has for it. The claims write their figures
+// out, so that a slip in a constant can't change them too.
+import ./homing { Quest }
+import ./river { Reach, Side, flow_of, reach_after, stays_in }
+import ./weather { Weather }
+
+// What any branch costs under clear skies. With less than this, she can go no further.
+pub const least_cost = 10
+
+// Ten times the branch's flow now, divided by its dry flow, rounded up.
+pub spec fn cost_of(branch: Reach, sky: Weather) -> Int {
+  (10 * flow_of(branch, sky)).ceil_div(flow_of(branch, :dry))
+}
+
+pub fn cost(branch: Reach, sky: Weather) -> Int {
+  claim result == cost_of(branch, sky)
+  claim result >= 10
+  claim if sky == :dry { result == 10 }
+
+  (least_cost * branch.water(sky).flow).ceil_div(branch.water(:dry).flow)
+}
+
+pub fn highest_cost(branch: Reach) -> Int {
+  claim every sky: Weather { cost_of(branch, sky) <= result }
+  claim any sky: Weather { cost_of(branch, sky) == result }
+
+  weather.all_kinds().map(sky => cost(branch, sky)).max() else panic("there's no weather")
+}
+
+// The most that the first `count` branches on the way home can cost, taking each by itself.
+pub spec fn allowance(quest: Quest, count: Int) -> Int {
+  if not (0 < count <= quest.way_home.size) { return 0 }
+  branch = reach_after(quest.river, quest.way_home[..count]) else return 0
+  allowance(quest, count - 1) + highest_cost(branch)
+}
+
+pub fn at_start(quest: Quest) -> Int {
+  claim result == 10 + allowance(quest, quest.way_home.size) and result >= 10
+
+  var total = least_cost
+  for i in 0..quest.way_home.size {
+    total += highest_cost(quest.river.at(quest.way_home[..i + 1]))
+  }
+
+  total
+}
