@@ -19,6 +19,7 @@ pub fn prompt(place: Place, trip: Journey) -> Text {
     :at_fork => at_fork(trip.has_tasted(:left), trip.has_tasted(:right))
     :at_wrong_spring => "The {name} ends here, and it isn't home. {instinct(trip)}"
     :at_home => "This is the water. She is home."
+    :spent => "She is spent, and sinks to rest in the {name}."
   }
 }
 

@@ -1,15 +1,16 @@
 // One run up one river. This ties her journey to her body, and to the clock.
 import ./channel { Channel }
 import ./homing { Quest }
-import ./journey { Journey, has_one_more_move, is_just_below }
+import ./journey { Effort, Journey, Refusal, has_one_more_move, is_beyond_her, is_just_below }
 import ./river { Reach, Side, spring_after, stays_in }
+import ./strength { least_cost }
 import ./swimmer { Passage, Steering, Swimmer }
 import ./weather { Weather }
 
 // She has to stay in a current for this long to taste it.
 const seconds_to_taste = 0.9
 
-pub type Place = at_sea | under_way | at_fork | at_wrong_spring | at_home
+pub type Place = at_sea | under_way | at_fork | at_wrong_spring | at_home | spent
 
 pub type Game {
   pub readonly journey: Journey,
@@ -30,9 +31,10 @@ spec fn is_true_of(place: Place, trip: Journey) -> Bool {
   match place {
     :at_sea => trip.moves.is_empty()
     :under_way => true
-    :at_fork => not is_home and spring is none
-    :at_wrong_spring => not is_home and spring is not none
+    :at_fork => not is_home and spring is none and trip.strength >= 10
+    :at_wrong_spring => not is_home and spring is not none and trip.strength >= 10
     :at_home => is_home and spring == trip.quest.home
+    :spent => not is_home and trip.strength < 10
   }
 }
 
@@ -60,13 +62,21 @@ pub fn Game.start(edit self) {
 }
 
 pub fn Game.steer(edit self, steering: Steering) {
-  if @place != :at_sea { @salmon.steering = steering }
+  if @place is not (:at_sea | :spent) { @salmon.steering = steering }
+}
+
+// Anywhere but at a fork, an effort is just ignored.
+pub fn Game.refusal(self, effort: Effort) -> Refusal? {
+  claim (result is not none) == (@place == :at_fork and is_beyond_her(@journey, effort, @sky()))
+
+  if @place == :at_fork { @journey.refusal(effort, @sky()) } else { none }
 }
 
 pub fn Game.ascend(edit self, side: Side) {
-  claim if old @place == :at_fork {
+  claim if old @place == :at_fork and old @refusal(:swim_up(side)) is none {
     @place == :under_way
       and @journey.turns == old @journey.turns + [side]
+      and @journey.strength == old @journey.strength - strength.cost(@journey.reach(), @sky())
       and has_one_more_move(@journey, old @journey, @sky())
   } else {
     identical(self, old self)
@@ -80,14 +90,21 @@ pub fn Game.ascend(edit self, side: Side) {
 }
 
 pub fn Game.ask_instinct(edit self) {
-  if @place == :at_fork { @journey.ask_instinct() }
+  claim if old @place == :at_fork and old @refusal(:hint) is none {
+    @journey.has_asked_here()
+      and @journey.strength == old @journey.strength - old @journey.hint_cost()
+  } else {
+    identical(self, old self)
+  }
+
+  if @place == :at_fork { @journey.ask_instinct(@sky()) }
 }
 
 pub fn Game.can_drop_back(self) -> Bool {
   // She's never trapped at a wrong spring.
   claim if @place == :at_wrong_spring { result }
   claim if @place == :at_fork { result == not @journey.turns.is_empty() }
-  claim if @place is :at_sea | :under_way | :at_home { not result }
+  claim if @place is :at_sea | :under_way | :at_home | :spent { not result }
 
   @place is :at_fork | :at_wrong_spring and not @journey.turns.is_empty()
 }
@@ -96,6 +113,7 @@ pub fn Game.drop_back(edit self) {
   claim if old @can_drop_back() {
     @place == :under_way
       and is_just_below(@journey.turns, old @journey.turns)
+      and @journey.strength == old @journey.strength
       and has_one_more_move(@journey, old @journey, @sky())
   } else {
     identical(self, old self)
@@ -137,17 +155,20 @@ pub fn channel_at(whole_river: Reach, turns: [Side]) -> Channel {
 }
 
 pub fn Game.advance(edit self, seconds: F64) {
-  // Time makes no choices for her.
+  // Time makes no choices for her, and takes none of her strength.
+  claim @journey.strength == old @journey.strength
   claim identical(@journey.quest, old @journey.quest) and @journey.moves == old @journey.moves
   claim if old @place != :under_way { @place == old @place }
+  claim if old @place is :at_home | :spent { identical(@seconds, old @seconds) }
 
   // As soon as she's in a pool, she learns whether it's home.
   claim if old @place == :under_way and @salmon.is_in_pool() {
-    @place is :at_fork | :at_wrong_spring | :at_home
+    @place is :at_fork | :at_wrong_spring | :at_home | :spent
       and (@place == :at_home) == (@journey.turns == @journey.quest.way_home)
   }
 
   if @place == :at_sea { return @salmon.idle(seconds) }
+  if @place == :spent { return @salmon.rest(seconds) }
   was_in = @salmon.current()
   @salmon.swim(seconds)
   if @place == :at_home { return }
@@ -162,5 +183,6 @@ pub fn Game.advance(edit self, seconds: F64) {
 
 fn Game.place_reached(self) -> Place {
   if @journey.turns == @journey.quest.way_home { return :at_home }
+  if @journey.strength < least_cost { return :spent }
   if @journey.reach().source is :spring(_) { :at_wrong_spring } else { :at_fork }
 }

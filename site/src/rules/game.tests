@@ -1,3 +1,4 @@
+import ./bucket
 import ./logbook
 import ./samples { promised_lead, small_quest }
 import ./taste { likeness }
@@ -95,33 +96,28 @@ test "however she's steered, she moves without jumps and reaches a pool" (
   expect (game.salmon.z - (40.0 * F64(game.journey.turns.size) + 33.0)).abs() < 1.0
 }
 
-// Swims to every spring above her and back, and stops if she gets home. Returns the wrong springs.
-fn explore(edit game: Game) -> List<Text> {
-  if game.place == :at_wrong_spring { return [game.journey.reach().name] }
-  homeward = game.journey.quest.way_home.get(game.journey.turns.size)
-  var visited = List<Text>()
-  for side in Side.all.sorted_by(side => homeward == side) {
-    if game.place == :at_home { break }
-    game.ascend(side)
-    pass(edit game, 90)
-    visited.append(explore(edit game))
-    game.drop_back()
-    pass(edit game, 90)
-  }
-
-  visited
-}
-
-test "she can try every other spring first, and still get home" (
+test "she can try any other spring first, and still get home if her strength lasts" (
   number: RiverNumber,
   level: Level,
+  nth: u8,
 ) {
   set_time_limit(2m)
-  var game = at_first_fork(Watershed(number, level).quest)
-  visited = explore(edit game)
-  expect Set.of(visited).size == level.springs - 1 and game.place == :at_home
-  expect logbook.wrong_turns(game.journey) == level.forks
-  expect logbook.choices(game.journey).size == 2 * (level.springs - 1)
+  var game = begin(number, level)
+  (way_home, swims) = (copy game.journey.quest.way_home, game.journey.strength / 10)
+  ways = game.journey.quest.river.ways_to_springs().filter(way => way != way_home)
+  detour = ways[Int(nth) % ways.size]
+  follow(edit game, detour)
+  expect game.journey.turns == detour[..min(swims, detour.size)]
+  expect game.place == if detour.size < swims { :at_wrong_spring } else { :spent }
+
+  var shared = 0
+  while detour[shared] == way_home[shared] { shared += 1 }
+  for _ in shared..detour.size { go_back(edit game) }
+  follow(edit game, way_home[shared..])
+  needed = detour.size + way_home.size - shared
+  expect game.place == if needed <= swims { :at_home } else { :spent }
+  expect logbook.wrong_turns(game.journey) == 1
+  expect logbook.choices(game.journey).size == min(needed, swims)
 }
 
 test "a player who picks by the tastes shown gets home, however long they dawdle" (
@@ -137,8 +133,166 @@ test "a player who picks by the tastes shown gets home, however long they dawdle
     right = likeness(second.taste(game.sky()), quest.home.taste)
     expect (left - right).abs() >= promised_lead(level)
     game.ascend(if left > right { :left } else { :right })
+    expect game.place == :under_way
     pass(edit game, 90 + Int(dawdle))
   }
 
-  expect game.place == :at_home
+  expect game.place == :at_home and game.journey.strength >= 10
+}
+
+// The page's own game, which has the weather of its address.
+fn begin(number: RiverNumber, level: Level) -> Game {
+  var game = Game(Watershed(number, level).quest, number)
+  game.start()
+  arrive(edit game)
+  game
+}
+
+fn arrive(edit game: Game) {
+  while game.place == :under_way { game.advance(0.1) }
+}
+
+fn wait_for(edit game: Game, sky: Weather) {
+  while game.sky() != sky { game.advance(0.1) }
+}
+
+fn swim_up(edit game: Game, side: Side, sky: Weather = :dry) {
+  wait_for(edit game, sky)
+  game.ascend(side)
+  arrive(edit game)
+}
+
+// Takes these turns under clear skies, until she's spent.
+fn follow(edit game: Game, turns: [Side]) {
+  for side in turns {
+    if game.place != :spent { swim_up(edit game, side) }
+  }
+}
+
+fn go_back(edit game: Game) {
+  game.drop_back()
+  arrive(edit game)
+}
+
+test "she pays for a branch every time, and for a hint once at each fork" {
+  var game = begin(1, :small)
+  expect game.journey.strength == 83
+  game.ask_instinct()
+  expect game.journey.strength == 75
+  swim_up(edit game, :left)
+  expect game.journey.strength == 65
+  go_back(edit game)
+  game.ask_instinct()
+  expect game.journey.strength == 65 and game.journey.has_asked_here()
+  swim_up(edit game, :left)
+  expect game.journey.strength == 55
+}
+
+test "she pays as she sets off, even if the rain eases on the way" {
+  var game = begin(2024, :great)
+  while game.seconds < 50.0 { game.advance(0.1) }
+  game.ascend(:right)
+  expect game.sky() == :rain(:downpour, :peat) and game.journey.strength == 119
+  arrive(edit game)
+  expect game.sky() == :rain(:showers, :peat) and game.journey.strength == 119
+}
+
+test "with 17 in a downpour, she's refused one branch and a hint, and is spent up the other" {
+  var game = begin(2024, :great)
+  for _ in 0..7 {
+    swim_up(edit game, :left)
+    go_back(edit game)
+  }
+
+  for side in [Side.left, Side.right, Side.right] {
+    swim_up(edit game, side)
+    game.ask_instinct()
+    go_back(edit game)
+  }
+
+  wait_for(edit game, :rain(:downpour, :peat))
+  expect game.refusal(:swim_up(:left)) == :too_strong("Tarn Water", 19)
+  expect game.refusal(:hint) == :too_weak_for_hint
+  before = copy game
+  game.ascend(:left)
+  game.ask_instinct()
+  expect game == before and game.journey.strength == 17
+  game.ascend(:right)
+  expect game.place == :under_way and game.journey.strength == 3
+  arrive(edit game)
+  expect game.place == :spent and game.journey.reach().name == "River Brora"
+}
+
+// She's at the third fork on the way home of small river 1, and her last hint left her exactly 10.
+fn with_ten_left() -> Game {
+  var game = begin(1, :small)
+  swim_up(edit game, :left, sky: :rain(:downpour, :iron))
+  for _ in 0..4 {
+    swim_up(edit game, :right)
+    go_back(edit game)
+  }
+
+  swim_up(edit game, :right)
+  game.ask_instinct()
+  expect game.place == :at_fork and game.journey.strength == 10 and game.refusal(:hint) is none
+  game
+}
+
+test "reaching home with nothing left is a win" {
+  var game = with_ten_left()
+  swim_up(edit game, :left)
+  expect game.place == :at_home and game.journey.strength == 0
+}
+
+test "once she's spent, the clock stops and nothing moves her" {
+  var game = with_ten_left()
+  swim_up(edit game, :right)
+  (trip, seconds) = (copy game.journey, game.seconds)
+  pass(edit game, 30)
+  x = game.salmon.x
+  game.drop_back()
+  game.ascend(:left)
+  game.ask_instinct()
+  game.steer(:held(:left))
+  pass(edit game, 30)
+  expect game.place == :spent and game.journey == trip and game.seconds == seconds
+  expect game.salmon.x.is_near(x, 0.001)
+}
+
+test "whatever she's told to do, her strength and her fate follow the plain model" (
+  number: RiverNumber,
+  level: Level,
+  orders: List<(Effort?, u8)>,
+) {
+  set_time_limit(2m)
+  var game = begin(number, level), left = game.journey.strength, hinted = Set<List<Side>>()
+  for (order, tenths) in orders {
+    pass(edit game, Int(tenths))
+    turns = copy game.journey.turns
+    is_at_fork = game.place == :at_fork
+    match order {
+      some(:swim_up(side)) => {
+        if is_at_fork {
+          cost = bucket.cost(game.journey.quest.river.at(turns + [side]), game.sky())
+          if cost <= left { left -= cost }
+        }
+
+        game.ascend(side)
+      }
+      some(:hint) => {
+        if is_at_fork and left >= 18 and not hinted.has(turns) {
+          left -= 8
+          hinted.add(turns)
+        }
+
+        game.ask_instinct()
+      }
+      none => game.drop_back()
+    }
+
+    arrive(edit game)
+    expect game.journey.strength == left
+    expect (game.place == :spent)
+      == (left < 10 and game.journey.turns != game.journey.quest.way_home)
+  }
 }

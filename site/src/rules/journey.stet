@@ -1,15 +1,22 @@
 // Where she has been and what she has learned, a fork at a time.
 import ./homing { Quest }
-import ./river { Reach, Side, spring_after, stays_in }
+import ./river { Reach, Side, reach_after, spring_after, stays_in }
+import ./strength { allowance, cost_of, least_cost }
 import ./weather { Weather }
 
 // She left a fork or a spring, in this weather, for the reach that these turns lead to.
-pub data Move { turns: List<Side>, is_upstream: Bool, sky: Weather }
+pub data Move { turns: List<Side>, is_upstream: Bool, sky: Weather, cost: Int }
 
 pub type Advice = go(Side) | go_back(forks: Int) | stay
 
+// The things that cost her strength, and why each may be refused.
+pub type Effort = swim_up(Side) | hint
+pub type Refusal = too_strong(branch: Text, cost: Int) | too_weak_for_hint
+
 pub type Journey {
   pub readonly quest: Quest,
+  pub readonly started_with: Int,
+  pub readonly strength: Int,
   pub readonly turns: List<Side> = [],
   pub readonly moves: List<Move> = [],
   tasted: Set<List<Side>> = Set(),
@@ -21,6 +28,16 @@ pub type Journey {
   // Her moves are one unbroken walk, from the sea to where she is.
   claim every i in 0..@moves.size { is_one_step(turns_after(@moves, i), @moves[i]) }
   claim @turns == turns_after(@moves, @moves.size)
+  // Her strength is never below 0, and is exactly what she started with, less what she has paid.
+  claim @started_with == 10 + allowance(@quest, @quest.way_home.size)
+  claim every move in @moves { is_paid_for(move, @quest.river) }
+  claim @strength == @started_with - @moves.sum(move => move.cost) - 8 * @advised.size
+  claim @strength >= 0
+
+spec fn is_paid_for(move: Move, whole_river: Reach) -> Bool {
+  branch = reach_after(whole_river, move.turns) else return false
+  move.cost == if move.is_upstream { cost_of(branch, move.sky) } else { 0 }
+}
 
 // Where she was once she had made `count` of these moves.
 pub spec fn turns_after(moves: [Move], count: Int) -> [Side] {
@@ -38,7 +55,8 @@ pub spec fn is_just_below(lower: [Side], upper: [Side]) -> Bool {
 pub fn Journey.new(take quest: Quest) -> Journey {
   claim identical(result.quest, quest) and result.moves.is_empty()
 
-  Journey { quest }
+  started_with = strength.at_start(quest)
+  Journey { quest, started_with, strength: started_with }
 }
 
 pub fn Journey.reach(self) -> read Reach {
@@ -48,16 +66,40 @@ pub fn Journey.reach(self) -> read Reach {
   @quest.river.at(@turns)
 }
 
-// Returns false at a spring, where there's nowhere further to go.
+pub spec fn is_beyond_her(trip: Journey, effort: Effort, sky: Weather) -> Bool {
+  :swim_up(side) = effort else return not trip.has_asked_here() and trip.strength - 8 < 10
+  branch = reach_after(trip.quest.river, trip.turns + [side]) else return false
+  cost_of(branch, sky) > trip.strength
+}
+
+pub fn Journey.refusal(self, effort: Effort, sky: Weather) -> Refusal? {
+  claim (result is not none) == is_beyond_her(self, effort, sky)
+
+  match effort {
+    :swim_up(side) => {
+      branch = try @quest.river.follow(@turns + [side])
+      cost = strength.cost(branch, sky)
+      if cost > @strength { :too_strong(branch.name, cost) } else { none }
+    }
+    :hint if @has_asked_here() or @strength - strength.hint_cost >= least_cost => none
+    :hint => :too_weak_for_hint
+  }
+}
+
+// Returns false if the branch is refused, or at a spring, where there's nowhere further to go.
 pub fn Journey.ascend(edit self, side: Side, sky: Weather) -> Bool {
-  claim result == (spring_after(@quest.river, old @turns) is none)
+  spec is_at_fork = spring_after(old @quest.river, old @turns) is none
+  claim result == (is_at_fork and not is_beyond_her(old self, :swim_up(side), sky))
   claim if result { @turns == old @turns + [side] } else { identical(self, old self) }
   claim if result { has_one_more_move(self, old self, sky) }
+  claim if result { @strength == old @strength - strength.cost(@reach(), sky) }
 
-  if @reach().source is :spring(_) { return false }
-  proof river.one_more_turn(@quest.river, @turns, side)
+  branch = @quest.river.follow(@turns + [side]) else return false
+  if @refusal(:swim_up(side), sky) is not none { return false }
+  cost = strength.cost(branch, sky)
+  @strength -= cost
   @turns.push(side)
-  @moves.push(Move { turns: @turns, is_upstream: true, sky })
+  @moves.push(Move { turns: @turns, is_upstream: true, sky, cost })
   true
 }
 
@@ -66,10 +108,11 @@ pub fn Journey.drop_back(edit self, sky: Weather) -> Bool {
   claim result == not old @turns.is_empty()
   claim if result { is_just_below(@turns, old @turns) } else { identical(self, old self) }
   claim if result { has_one_more_move(self, old self, sky) }
+  claim @strength == old @strength
 
   side = @turns.pop() else return false
   proof river.one_more_turn(@quest.river, @turns, side)
-  @moves.push(Move { turns: @turns, is_upstream: false, sky })
+  @moves.push(Move { turns: @turns, is_upstream: false, sky, cost: 0 })
   true
 }
 
@@ -90,8 +133,25 @@ pub fn Journey.has_tried(self, side: Side) -> Bool {
   @moves.any(move => move.turns == branch)
 }
 
-// Asking again in the same place doesn't count as another hint.
-pub fn Journey.ask_instinct(edit self) { @advised.add(@turns) }
+// Asking again in the same place is free, and doesn't count as another hint.
+pub fn Journey.hint_cost(self) -> Int {
+  claim result == if @has_asked_here() { 0 } else { 8 }
+
+  if @has_asked_here() { 0 } else { strength.hint_cost }
+}
+
+pub fn Journey.ask_instinct(edit self, sky: Weather) {
+  claim if is_beyond_her(old self, :hint, sky) {
+    identical(self, old self)
+  } else {
+    @has_asked_here() and @strength == old @strength - old @hint_cost()
+  }
+
+  if @refusal(:hint, sky) is not none { return }
+  @strength -= @hint_cost()
+  @advised.add(@turns)
+}
+
 pub fn Journey.has_asked_here(self) -> Bool { @advised.has(@turns) }
 pub fn Journey.hints(self) -> Int { @advised.size }
 

@@ -20,8 +20,8 @@ test "each fork remembers what she tasted and tried there" {
 
 test "asking twice at one fork is one hint" {
   var journey = Journey(small_quest())
-  journey.ask_instinct()
-  journey.ask_instinct()
+  journey.ask_instinct(:dry)
+  journey.ask_instinct(:dry)
   expect journey.ascend(:right, :dry)
   expect journey.hints() == 1 and not journey.has_asked_here()
 }

@@ -6,6 +6,7 @@ import ./weather { Weather }
 
 // What any branch costs under clear skies. With less than this, she can go no further.
 pub const least_cost = 10
+pub const hint_cost = 8
 
 // Ten times the branch's flow now, divided by its dry flow, rounded up.
 pub spec fn cost_of(branch: Reach, sky: Weather) -> Int {

@@ -53,6 +53,14 @@ pub fn Swimmer.current(self) -> Side? {
 // Keeps her tail moving while she goes nowhere.
 pub fn Swimmer.idle(edit self, seconds: F64) { @tail_beat += 5.0 * seconds }
 
+// She glides to a halt, and then her tail hardly stirs.
+pub fn Swimmer.rest(edit self, seconds: F64) {
+  beat = @tail_beat
+  @steering = :free
+  @swim(seconds)
+  @tail_beat = beat + seconds
+}
+
 pub fn Swimmer.swim(edit self, seconds: F64) {
   @forward = approach(@forward, @wanted_forward(), 5.0, seconds)
   @sideways = approach(@sideways, @wanted_sideways(), 7.0, seconds)
