@@ -63,8 +63,10 @@ button:not(.primary):enabled:hover { background: #ffffff29 }
 .current.here { border-color: #ffb59e; box-shadow: 0 0 1.5rem #ff8f7040 }
 .likeness { font-weight: 600 }
 .mingled { grid-area: mingled; place-self: end center; width: min(100%, 23rem) }
-.mingled button { flex: 1 }
-.sky { grid-area: sky; place-self: start end; display: flex; align-items: center; padding-block: 0.55rem }
+.mingled button { flex: 1; padding-inline: 0.5rem }
+button:has(.cost) { padding-block: 0 }
+.gauges { grid-area: sky; display: flex; flex-direction: column; align-items: end; gap: 0.4rem }
+.sky { display: flex; align-items: center; padding-block: 0.55rem }
 .sky small { display: block; color: #a9c6cf }
 
 dialog.help { max-width: min(32rem, 100vw - 1.5rem); background: #082733 }
@@ -100,4 +102,5 @@ dialog.help { max-width: min(32rem, 100vw - 1.5rem); background: #082733 }
       "memory prompt sky" 1fr
       "left mingled right" auto / minmax(0, 1fr) minmax(0, 1fr) minmax(0, 1fr);
   }
+  .mingled button svg { display: none }
 }

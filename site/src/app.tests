@@ -1,7 +1,7 @@
 import test_tabs { BoundingBox, BrowserTab, css, open_tab, wait }
 import ./color { rgb }
 import ./scene/camera { Camera }
-import ./steps { at_first_fork, prompt, swim }
+import ./steps { at_first_fork, prompt, swim, with_17_in_a_downpour }
 
 with test_tabs
 
@@ -86,6 +86,16 @@ const tightest_windows = [
   (641, 545), (992, 545), (992, 641), (992, 896), (641, 897), (992, 897), (993, 320), (993, 545),
 ]
 
+fn misfits(tab: BrowserTab) -> List<(Int, Int)> {
+  var found = List<(Int, Int)>()
+  for (width, height) in tightest_windows {
+    tab.resize(width, height)
+    if not fits(tab, F64(width), F64(height)) { found.push((width, height)) }
+  }
+
+  found
+}
+
 test "the panels fit each layout's tightest windows, and leave her in sight" {
   set_time_limit(4m)
   tab = at_first_fork(level: each("small", "great"))
@@ -93,13 +103,14 @@ test "the panels fit each layout's tightest windows, and leave her in sight" {
   // Rain and a badge make the panels as large as they get.
   swim(tab, ["Swim up left", "Drop back"])
   wait(17s)
-  var misfits = List<(Int, Int)>()
-  for (width, height) in tightest_windows {
-    tab.resize(width, height)
-    if not fits(tab, F64(width), F64(height)) { misfits.push((width, height)) }
-  }
+  expect misfits(tab) == [] and tab.has_text(css(".sky"), "A downpour")
+}
 
-  expect tab.has_text(css(".sky"), "A downpour") and misfits == []
+test "the panels fit those windows with the reason for a refusal too" {
+  set_time_limit(5m)
+  tab = with_17_in_a_downpour()
+  tab.click("Swim up left")
+  expect misfits(tab) == [] and prompt(tab).starts_with("The Tarn Water costs 19")
 }
 
 test "in a window that's too small for the panels, they scroll" {

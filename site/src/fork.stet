@@ -4,7 +4,9 @@ import ./blends { Comparison }
 import ./play
 import ./rules/channel
 import ./rules/river { Reach, Side }
+import ./rules/strength
 import ./rules/taste { likeness }
+import ./vigor { Priced }
 
 pub view CurrentCard(side: Side, branch: Reach) {
   live water = branch.water(play.sky)
@@ -39,9 +41,16 @@ pub view CurrentCard(side: Side, branch: Reach) {
         class="end"
         class.primary={play.current == side}
         aria-label="Swim up {side.name}"
+        aria-describedby="cost-{side.name}"
         on.click={play.ascend(side)}
       >
-        <Icon name={icons.arrow_up}/>"Swim up"
+        <Icon name={icons.arrow_up}/>
+        <Priced
+          words="Swim up"
+          id="cost-{side.name}"
+          cost={strength.cost(branch, play.sky)}
+          is_too_much={play.journey.refusal(:swim_up(side), play.sky) is not none}
+        />
       </button>
     </footer>
   </section>

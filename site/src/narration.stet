@@ -1,7 +1,8 @@
 // The words that tell the player where she is, and what to do next.
 import ./rules/game { Place }
-import ./rules/journey { Journey }
+import ./rules/journey { Journey, Refusal }
 import ./rules/river { Reach }
+import ./rules/strength { hint_cost, least_cost }
 import ./rules/weather { Weather }
 
 pub fn prompt(place: Place, trip: Journey) -> Text {
@@ -39,6 +40,16 @@ table at_fork(has_tasted_left: Bool, has_tasted_right: Bool) -> Str {
   true  | false => "Now drift across to the right."
   false | true  => "Now drift across to the left."
   true  | true  => "Which fills more of home's outlines? Swim up that one."
+}
+
+// `left` is her strength. At a fork that's enough for either branch, so only rain can refuse her one.
+pub fn reason(refusal: Refusal, left: Int) -> Text {
+  match refusal {
+    :too_strong(branch, cost) =>
+      "The {branch} costs {cost}, and she has only {left}. Wait out the rain."
+    :too_weak_for_hint =>
+      "A hint would leave her {left - hint_cost}, and she needs {least_cost} to swim on."
+  }
 }
 
 // A reach's flow, with the sum that it comes from.

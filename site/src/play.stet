@@ -1,6 +1,7 @@
 // The game that's being played, and everything that can change it.
 import router
 import ./rules/game { Game }
+import ./rules/journey { Effort }
 import ./rules/river { Side }
 import ./rules/swimmer { Steering }
 import ./rules/watershed { Level, RiverNumber, Watershed, river_count }
@@ -16,11 +17,15 @@ tested claim @run.journey.quest == @world.quest
 // How many times she has been sent back to sea after setting out.
 pub var restarts = 0
 
+// What she was last asked for, if that was refused a moment ago.
+var refused: Effort? = none
+
 // The game changes on every frame, but these seldom do, so views read them and not the game.
 pub live place = @run.place
 pub live journey = @run.journey
 pub live sky = @run.sky()
 pub live current = @run.salmon.current()
+pub live refusal = if @refused is some(effort) { @run.refusal(effort) } else { none }
 
 fn river_in_address() -> Watershed {
   asked_for = RiverNumber.of((router.query("river") else "").to_int() else 0)
@@ -39,6 +44,7 @@ pub fn go_to_sea(number: RiverNumber, level: Level) {
   @run = Game(@world.quest, number)
   @is_over = false
   @is_paused = false
+  @refused = none
   show_in_address()
 }
 
@@ -54,9 +60,30 @@ pub fn start() {
 pub fn pause() { @is_paused = true }
 pub fn resume() { @is_paused = false }
 pub fn steer(steering: Steering) { @run.steer(steering) }
-pub fn ascend(side: Side) { @run.ascend(side) }
-pub fn ask_instinct() { @run.ask_instinct() }
-pub fn drop_back() { @run.drop_back() }
+
+pub fn ascend(side: Side) {
+  explain_if_refused(:swim_up(side))
+  @run.ascend(side)
+}
+
+pub fn ask_instinct() {
+  explain_if_refused(:hint)
+  @run.ask_instinct()
+}
+
+pub fn drop_back() {
+  @refused = none
+  @run.drop_back()
+}
+
+// The reason doesn't stay, since it may be covering a hint that she has paid for.
+action explain_if_refused(effort: Effort) {
+  restart if running
+
+  @refused = if @run.refusal(effort) is none { none } else { effort }
+  await sleep(6s)
+  @refused = none
+}
 
 // A slow frame is played in short steps, so that she swims the same way on any screen.
 pub fn advance(seconds: F64) {

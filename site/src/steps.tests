@@ -11,17 +11,17 @@
 //   RLRL   Forge Brook   649    36    12   33   19
 //   RLRR   Smoke Burn    620    45     2   25   28
 //   RR     Kite Burn     655    20    37   24   19
-import test_tabs { BrowserTab, css, open_tab, wait }
+import test_tabs { BrowserTab, becomes_true, css, open_tab, wait }
 
-pub fn at_sea(level: Str = "small") -> BrowserTab {
-  tab = open_tab("/?river=1&size={level}")
+pub fn at_sea(level: Str = "small", number: Int = 1) -> BrowserTab {
+  tab = open_tab("/?river={number}&size={level}")
   tab.set_frame_rate(2)
   wait(1s)
   tab
 }
 
-pub fn at_first_fork(level: Str = "small") -> BrowserTab {
-  tab = at_sea(level)
+pub fn at_first_fork(level: Str = "small", number: Int = 1) -> BrowserTab {
+  tab = at_sea(level, number)
   tab.click("Swim in from the sea")
   wait(8s)
   tab
@@ -36,6 +36,31 @@ pub fn swim(tab: BrowserTab, buttons: [Str]) {
 }
 
 pub fn prompt(tab: BrowserTab) -> Text { tab.texts(css(".prompt")).join("") }
+
+pub fn wait_for(tab: BrowserTab, sky: Str) {
+  expect becomes_true(5m, () => tab.is_visible(sky))
+}
+
+// Presses each button, and only swims up under clear skies, so that each branch costs 10.
+pub fn swim_when_dry(tab: BrowserTab, buttons: [Str]) {
+  for button in buttons {
+    if button.starts_with("Swim up") { wait_for(tab, "Clear skies") }
+    tab.click(button)
+    if button != "Hint" { wait(7s) }
+  }
+}
+
+// She's at the first fork of great river 2024, in the downpour on the peat moors.
+pub fn with_17_in_a_downpour() -> BrowserTab {
+  tab = at_first_fork(level: "great", number: 2024)
+
+  // It's a long swim, and a small window is quicker to paint.
+  tab.resize(390, 700)
+  for _ in 0..8 { swim_when_dry(tab, ["Swim up left", "Drop back"]) }
+  swim_when_dry(tab, ["Swim up left", "Hint", "Drop back", "Swim up right", "Hint", "Drop back"])
+  wait_for(tab, "A downpour on the peat moors")
+  tab
+}
 
 // She goes to the end of Kite Burn and back, before she finds the way.
 pub fn at_ending_after_detour() -> BrowserTab {

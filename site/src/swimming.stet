@@ -6,6 +6,7 @@ import ./fork { CurrentCard }
 import ./help { Help }
 import ./narration
 import ./play
+import ./vigor { Priced, Strength }
 
 pub view Swimming() {
   live reach = play.journey.reach()
@@ -15,8 +16,17 @@ pub view Swimming() {
       <h2>"Home"</h2>
       <Blend taste={play.world.quest.home.taste}/>
     </section>
-    <p class="prompt" role="status">{narration.prompt(play.place, play.journey)}</p>
-    <Sky/>
+    <p class="prompt" role="status">
+      if play.refusal is some(refusal) {
+        {narration.reason(refusal, play.journey.strength)}
+      } else {
+        {narration.prompt(play.place, play.journey)}
+      }
+    </p>
+    <div class="gauges">
+      <Sky/>
+      <Strength left={play.journey.strength} started_with={play.journey.started_with}/>
+    </div>
     if play.place == :at_fork and @reach.source is :fork(left, right) {
       <CurrentCard side={:left} branch={left}/>
       <CurrentCard side={:right} branch={right}/>
@@ -36,10 +46,18 @@ pub view Swimming() {
           <Icon name={icons.arrow_down}/>"Drop back"
         </button>
         <button
+          aria-label="Hint"
+          aria-describedby="cost-hint"
           disabled={play.place != :at_fork or play.journey.has_asked_here()}
           on.click={play.ask_instinct()}
         >
-          <Icon name={icons.sparkles}/>"Hint"
+          <Icon name={icons.sparkles}/>
+          <Priced
+            words="Hint"
+            id="cost-hint"
+            cost={play.journey.hint_cost()}
+            is_too_much={play.journey.refusal(:hint, play.sky) is not none}
+          />
         </button>
       </footer>
     </section>

@@ -50,6 +50,7 @@ fn check_current(tab: BrowserTab, side: Side, branch: Reach, poured: Bucket) {
   (sample, memory) = (percents(tab, "{card} b"), percents(tab, ".memory b"))
   expect tab.texts(css("{card} h2")) == [branch.name]
   expect tab.texts(css("{card} .flow-rate")) == ["{poured.flow.with_commas()} L/s"]
+  expect tab.texts(css("{card} .cost")) == ["costs {bucket.cost(branch, sky_shown(tab))}"]
   expect poured.tastes_of(sample)
   expect widths(tab, "{card} li", bar: ".sampled") == sample
   expect widths(tab, "{card} li", bar: ".remembered") == memory
