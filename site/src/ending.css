@@ -14,6 +14,8 @@ figcaption { margin-top: 0.4rem; color: #a9c6cf; text-align: center }
 
 .story { display: grid; flex: 1 1 22rem; gap: 1.2rem; max-width: 34rem; padding-block: 1rem }
 h1 { font-size: 2.4rem; line-height: 1.1; outline: none }
+h2 { font-size: 1.6rem }
+h3 { margin: 0 0 0.2rem; font: 1.2rem var(--font-heading) }
 .summary, dt, small { color: #a9c6cf }
 
 dl { display: flex; justify-content: space-between; gap: 0.8rem; margin: 0 }
@@ -23,4 +25,5 @@ dd { margin: 0; font: 1.6rem var(--font-heading); white-space: nowrap }
 
 ol { margin: 0; padding: 0; list-style: none }
 li { display: flex; justify-content: space-between; align-items: center; gap: 1rem; margin: 0; padding-block: 0.5rem; border-top: 1px solid #ffffff1f }
-.badge { flex: none }
+.paid { flex: none; margin-inline-start: auto; font-variant-numeric: tabular-nums }
+.badge { flex: none; justify-content: center; min-width: 6em }

@@ -10,6 +10,7 @@ import ./rules/watershed { Level }
 
 pub view Ending() {
   live quest = play.world.quest
+  live end = if play.place == :spent { "where she stopped" } else { "home" }
 
   <div class="ending">
     <figure>
@@ -19,7 +20,7 @@ pub view Ending() {
           width={sheet.side}
           height={sheet.side}
           role="img"
-          aria-label="The {@quest.river.name}, with her path from the sea to home"
+          aria-label="The {@quest.river.name}, with her path from the sea to {@end}"
           on.mount={await unfold(element)}
         ></canvas>
       </Zoomable>
@@ -28,12 +29,19 @@ pub view Ending() {
       </figcaption>
     </figure>
     <section class="story">
-      <h1 tabindex="-1" autofocus>"Home is the {@quest.home_stream().name}"</h1>
+      if play.place == :spent {
+        <h1 tabindex="-1" autofocus>"Her strength gave out in the {play.journey.reach().name}"</h1>
+        <h2>"Home is the {@quest.home_stream().name}"</h2>
+      } else {
+        <h1 tabindex="-1" autofocus>"Home is the {@quest.home_stream().name}"</h1>
+      }
       <p class="summary">
         "One stream of {play.world.level.springs}, and {logbook.trace_at_sea(@quest)}% of the water "
-        "that the {@quest.river.name} brings to the sea. Her young will remember its taste."
+        "that the {@quest.river.name} brings to the sea."
+        if play.place == :at_home { " Her young will remember its taste." }
       </p>
       <Totals/>
+      <Spending/>
       <WhatNext/>
       <ol>
         for i, choice in logbook.choices(play.journey) key i { <Entry choice={choice}/> }
@@ -58,7 +66,7 @@ fn unfold(canvas: HTMLCanvasElement) {
 view Totals() {
   seconds = play.run.seconds.to_int_clamped()
 
-  <dl>
+  <dl class="totals">
     <div>
       <dt>"Swum"</dt><dd>"{logbook.kilometers(play.journey).to_fixed(1)} km"</dd>
     </div>
@@ -68,6 +76,20 @@ view Totals() {
     <div><dt>"Hints"</dt><dd>"{play.journey.hints()}"</dd></div>
     <div><dt>"Time"</dt><dd>"{seconds / 60}:{(seconds % 60).zero_pad(2)}"</dd></div>
   </dl>
+}
+
+view Spending() {
+  ledger = logbook.ledger(play.journey)
+
+  <section>
+    <h3>"Her strength"</h3>
+    <dl class="ledger">
+      <div><dt>"Started with"</dt><dd>"{ledger.started_with}"</dd></div>
+      <div><dt>"On swimming"</dt><dd>"{ledger.swimming}"</dd></div>
+      <div><dt>"On hints"</dt><dd>"{ledger.hints}"</dd></div>
+      <div><dt>"Left"</dt><dd>"{ledger.left}"</dd></div>
+    </dl>
+  </section>
 }
 
 table after(level: Level) -> Level {
@@ -95,6 +117,7 @@ view Entry(choice: Choice) {
         if choice.sky != :dry { " {choice.sky.label()}." }
       </small>
     </div>
+    <span class="paid">"Cost {choice.cost}"</span>
     <span
       class="badge"
       class.success={choice.verdict == :homeward}

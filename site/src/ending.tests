@@ -1,5 +1,5 @@
 import test_tabs { BrowserTab, css, wait }
-import ./steps { at_ending_after_detour }
+import ./steps { at_ending_after_detour, prompt, swim, with_17_in_a_downpour }
 
 with test_tabs
 
@@ -10,7 +10,12 @@ test "the ending adds up her journey, and lists each choice" {
   expect tab.has_text(css(".summary"), "One stream of 9, and 14% of the water")
 
   // That's 3.86 + 2 * (3.60 + 3.04) + 3.58 + 3.15 + 3.44 km.
-  expect tab.texts(css("dd")) == ["27.3 km", "1", "1", "0:55"]
+  expect tab.texts(css(".totals dd")) == ["27.3 km", "1", "1", "0:55"]
+
+  // The last three were in rain, at 2,428 L/s against 1,935, 1,384 against 1,256 and 644
+  // against 569.
+  expect tab.texts(css(".paid")) == [10, 10, 13, 12, 12].map(cost => "Cost {cost}")
+  expect tab.texts(css(".ledger dd")) == ["83", "57", "8", "18"]
   expect tab.texts(css("li .badge")) == ["Wrong turn", "Astray", "Homeward", "Homeward", "Homeward"]
   (turns, reasons) = (tab.texts(css("li p")), tab.texts(css("li small")))
   expect turns[0] == "Fork 1: right, up the Forge Brook"
@@ -24,6 +29,21 @@ test "the ending adds up her journey, and lists each choice" {
   wait(8s)
   expect tab.is_visible("1,935 + 2,262 = 4,197 L/s") and tab.is_enabled("Hint")
   expect tab.count(css(".current .badge")) == 0
+}
+
+test "when she's spent, the ending says where, and has no word of eggs or young" {
+  set_time_limit(5m)
+  tab = with_17_in_a_downpour()
+  swim(tab, ["Swim up right"])
+  tab.press("down")
+  expect prompt(tab) == "She is spent, and sinks to rest in the River Brora."
+  expect tab.count(css(".current")) == 0
+  wait(5s)
+  expect tab.texts(css("h1")) == ["Her strength gave out in the River Brora"]
+  expect tab.is_visible("Home is the Kite Burn")
+  expect tab.texts(css(".ledger dd")) == ["133", "114", "16", "3"]
+  expect tab.texts(css(".paid")) == List<Text>.filled(10, "Cost 10") + ["Cost 14"]
+  expect not ["egg", "young"].any(word => tab.screen().lower_ascii().contains(word))
 }
 
 // Whether her blue trail passes within about 300 meters of this place, which is in kilometers.

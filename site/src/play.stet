@@ -91,9 +91,9 @@ pub fn advance(seconds: F64) {
   for _ in 0..steps { @run.advance(seconds / F64(steps)) }
 }
 
-// She has a moment at home before the ending.
+// She has a moment at home, or at rest, before the ending.
 task reveal_watershed {
-  run while @place == :at_home and not @is_paused
+  run while @place.is_final() and not @is_paused
 
   await sleep(5s)
   @is_over = true

@@ -12,6 +12,8 @@ const seconds_to_taste = 0.9
 
 pub type Place = at_sea | under_way | at_fork | at_wrong_spring | at_home | spent
 
+pub fn Place.is_final(self) -> Bool { self is :at_home | :spent }
+
 pub type Game {
   pub readonly journey: Journey,
   pub readonly salmon: Swimmer,

@@ -3,6 +3,7 @@ import math
 import ./homing { Quest, resemblance }
 import ./journey { Journey, Move, turns_after }
 import ./river { Reach, Side, reach_after, stays_in }
+import ./strength
 import ./taste { likeness }
 import ./weather { Weather }
 
@@ -56,6 +57,7 @@ pub data Choice {
   taken: Int,
   passed: Int,
   sky: Weather,
+  cost: Int,
 }
 
 pub fn choices(trip: Journey) -> List<Choice> {
@@ -75,6 +77,7 @@ spec fn is_account_of(made: Choice, move: Move, quest: Quest) -> Bool {
     and (made.verdict == :astray) == not below.is_prefix_of(quest.way_home)
     and made.name == chosen.name
     and made.sky == move.sky
+    and made.cost == move.cost
     and made.taken == resemblance(chosen, move.sky, quest.home.taste)
     and made.passed == resemblance(other, move.sky, quest.home.taste)
 }
@@ -97,7 +100,23 @@ fn choice(move: Move, quest: Quest) -> Choice {
 
   taken = likeness(chosen.taste(move.sky), quest.home.taste)
   passed = likeness(other.taste(move.sky), quest.home.taste)
-  Choice { fork, side, name: chosen.name, verdict, taken, passed, sky: move.sky }
+  Choice { fork, side, name: chosen.name, verdict, taken, passed, sky: move.sky, cost: move.cost }
+}
+
+// Where her strength went.
+pub data Ledger { started_with: Int, swimming: Int, hints: Int, left: Int }
+
+pub fn ledger(trip: Journey) -> Ledger {
+  claim result.started_with == trip.started_with and result.left == trip.strength
+  claim result.hints == 8 * trip.hints()
+  claim result.started_with - result.swimming - result.hints == result.left
+
+  Ledger {
+    started_with: trip.started_with,
+    swimming: trip.moves.sum(move => move.cost),
+    hints: strength.hint_cost * trip.hints(),
+    left: trip.strength,
+  }
 }
 
 // The percent of the water at the river's mouth that comes from home, in dry weather.
