@@ -5,6 +5,7 @@ import ./brush { Brush }
 import ./chart/chart
 import ./chart/sheet { Sheet }
 import ./play
+import ./rules/eggs { Clutch }
 import ./rules/logbook { Choice }
 import ./rules/watershed { Level }
 
@@ -29,12 +30,12 @@ pub view Ending() {
       </figcaption>
     </figure>
     <section class="story">
-      if play.place == :spent {
-        <h1 tabindex="-1" autofocus>"Her strength gave out in the {play.journey.reach().name}"</h1>
-        <h2>"Home is the {@quest.home_stream().name}"</h2>
+      if play.run.clutch() is some(clutch) {
+        <Eggs clutch={clutch}/>
       } else {
-        <h1 tabindex="-1" autofocus>"Home is the {@quest.home_stream().name}"</h1>
+        <h1 tabindex="-1" autofocus>"Her strength gave out in the {play.journey.reach().name}"</h1>
       }
+      <h2>"Home is the {@quest.home_stream().name}"</h2>
       <p class="summary">
         "One stream of {play.world.level.springs}, and {logbook.trace_at_sea(@quest)}% of the water "
         "that the {@quest.river.name} brings to the sea."
@@ -63,8 +64,25 @@ fn unfold(canvas: HTMLCanvasElement) {
   chart.paint(brush, paper, play.world, play.journey, chart.seconds_to_draw)
 }
 
+view Eggs(clutch: Clutch) {
+  sign = if clutch.sum < 0 { "−" } else { "" }
+
+  <header>
+    <h1 tabindex="-1" autofocus>"She laid {clutch.laid.with_commas()} eggs"</h1>
+    <p class="sum">
+      "{eggs.usual.with_commas()} + {clutch.gained.with_commas()} − {clutch.lost.with_commas()} = "
+      "{sign}{clutch.sum.abs().with_commas()}"
+      if clutch.sum < clutch.laid { ", but she never lays fewer than {clutch.laid}" }
+    </p>
+    <small>
+      "That's {eggs.for_each_point} more for each point of strength left, and "
+      "{eggs.for_each_second} fewer for each second."
+    </small>
+  </header>
+}
+
 view Totals() {
-  seconds = play.run.seconds.to_int_clamped()
+  seconds = play.run.whole_seconds()
 
   <dl class="totals">
     <div>

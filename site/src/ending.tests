@@ -1,12 +1,16 @@
 import test_tabs { BrowserTab, css, wait }
-import ./steps { at_ending_after_detour, prompt, swim, with_17_in_a_downpour }
+import ./steps {
+  at_ending_after_detour, at_first_fork, prompt, swim, swim_when_dry, wait_for,
+  with_17_in_a_downpour,
+}
 
 with test_tabs
 
 test "the ending adds up her journey, and lists each choice" {
   set_time_limit(3m)
   tab = at_ending_after_detour()
-  expect tab.texts(css("h1")) == ["Home is the Shadow Burn"]
+  expect tab.texts(css("h1, h2")) == ["She laid 3,350 eggs", "Home is the Shadow Burn"]
+  expect tab.texts(css(".sum")) == ["3,000 + 900 − 550 = 3,350"]
   expect tab.has_text(css(".summary"), "One stream of 9, and 14% of the water")
 
   // That's 3.86 + 2 * (3.60 + 3.04) + 3.58 + 3.15 + 3.44 km.
@@ -29,6 +33,22 @@ test "the ending adds up her journey, and lists each choice" {
   wait(8s)
   expect tab.is_visible("1,935 + 2,262 = 4,197 L/s") and tab.is_enabled("Hint")
   expect tab.count(css(".current .badge")) == 0
+}
+
+test "home with nothing left after 4:20, she lays 500 eggs" {
+  set_time_limit(5m)
+  tab = at_first_fork()
+  tab.resize(390, 700)
+  wait_for(tab, "A downpour on the iron hills")
+  swim(tab, ["Swim up left"])
+  for _ in 0..4 { swim_when_dry(tab, ["Swim up right", "Drop back"]) }
+  swim_when_dry(tab, ["Swim up right", "Hint"])
+  wait(8s)
+  swim(tab, ["Swim up left"])
+  wait(5s)
+  expect tab.is_visible("4:20") and tab.texts(css(".ledger dd")) == ["83", "75", "8", "0"]
+  expect tab.texts(css("h1")) == ["She laid 500 eggs"]
+  expect tab.texts(css(".sum")) == ["3,000 + 0 − 2,600 = 400, but she never lays fewer than 500"]
 }
 
 test "when she's spent, the ending says where, and has no word of eggs or young" {

@@ -1,5 +1,6 @@
 // One run up one river. This ties her journey to her body, and to the clock.
 import ./channel { Channel }
+import ./eggs { Clutch }
 import ./homing { Quest }
 import ./journey { Effort, Journey, Refusal, has_one_more_move, is_beyond_her, is_just_below }
 import ./river { Reach, Side, spring_after, stays_in }
@@ -57,7 +58,15 @@ pub fn Game.new(quest: Quest, river_number: Int) -> Game {
   Game { journey: Journey(quest), salmon, river_number }
 }
 
-pub fn Game.sky(self) -> Weather { weather.forecast(@river_number, @seconds.to_int_clamped()) }
+pub fn Game.whole_seconds(self) -> Int { @seconds.to_int_clamped() }
+pub fn Game.sky(self) -> Weather { weather.forecast(@river_number, @whole_seconds()) }
+
+pub fn Game.clutch(self) -> Clutch? {
+  claim (result is not none) == (@place == :at_home)
+  claim if result is some(clutch) { clutch == Clutch(@journey.strength, @whole_seconds()) }
+
+  if @place == :at_home { Clutch(@journey.strength, @whole_seconds()) } else { none }
+}
 
 pub fn Game.start(edit self) {
   if @place == :at_sea { @place = :under_way }
