@@ -31,6 +31,8 @@ button:not(.primary):enabled:hover { background: #ffffff29 }
 .panel > header, .panel > footer { display: flex; flex-wrap: wrap; align-items: center; gap: 0 0.5rem }
 .flow-rate { margin-inline-start: auto; color: #a9c6cf; font-size: 0.87em; font-variant-numeric: tabular-nums }
 
+.best { color: #ffe2aa; font-weight: 600 }
+
 @keyframes surface { from { opacity: 0 } }
 
 .swimming {

@@ -35,6 +35,7 @@ pub view Ending() {
       } else {
         <h1 tabindex="-1" autofocus>"Her strength gave out in the {play.journey.reach().name}"</h1>
       }
+      <Best/>
       <h2>"Home is the {@quest.home_stream().name}"</h2>
       <p class="summary">
         "One stream of {play.world.level.springs}, and {logbook.trace_at_sea(@quest)}% of the water "
@@ -79,6 +80,18 @@ view Eggs(clutch: Clutch) {
       "{eggs.for_each_second} fewer for each second."
     </small>
   </header>
+}
+
+// A spent salmon's ending shows this too, so it doesn't say what the number counts.
+view Best() {
+  if play.is_new_best {
+    <div>
+      <p class="best">"A new best"</p>
+      if play.is_best_unsaved { <small>"This browser couldn't save it."</small> }
+    </div>
+  } else if play.best is some(best) {
+    <p class="best">"Best on this river: {best.with_commas()}"</p>
+  }
 }
 
 view Totals() {

@@ -1,5 +1,7 @@
 // The game that's being played, and everything that can change it.
 import router
+import storage
+import ./rules/bests { Bests }
 import ./rules/game { Game }
 import ./rules/journey { Effort }
 import ./rules/river { Side }
@@ -27,6 +29,12 @@ pub live sky = @run.sky()
 pub live current = @run.salmon.current()
 pub live refusal = if @refused is some(effort) { @run.refusal(effort) } else { none }
 
+// The ending says if a save failed, since a notice would cover her homecoming.
+live saved = storage.slot("bests", Bests {}, shows_notice: false)
+pub live best = @saved.value.of_river(@world.number, @world.level)
+pub live is_best_unsaved = @saved.has_failed
+pub var is_new_best = false
+
 fn river_in_address() -> Watershed {
   asked_for = RiverNumber.of((router.query("river") else "").to_int() else 0)
   level = Level.from_name(router.query("size") else "") else :small
@@ -43,6 +51,7 @@ pub fn go_to_sea(number: RiverNumber, level: Level) {
   @world = Watershed(number, level)
   @run = Game(@world.quest, number)
   @is_over = false
+  @is_new_best = false
   @is_paused = false
   @refused = none
   show_in_address()
@@ -87,8 +96,15 @@ action explain_if_refused(effort: Effort) {
 
 // A slow frame is played in short steps, so that she swims the same way on any screen.
 pub fn advance(seconds: F64) {
+  was_home = @place == :at_home
   steps = (seconds / 0.04).ceil().to_int_clamped(1, 100)
   for _ in 0..steps { @run.advance(seconds / F64(steps)) }
+  if not was_home and @run.clutch() is some(clutch) { record(clutch.laid) }
+}
+
+fn record(laid: Int) {
+  (number, level) = (@world.number, @world.level)
+  @is_new_best = @saved.change(it => it.record(number, level, laid))
 }
 
 // She has a moment at home, or at rest, before the ending.
