@@ -71,6 +71,10 @@ button:has(.cost) { padding-block: 0 }
 .sky { display: flex; align-items: center; padding-block: 0.55rem }
 .sky small { display: block; color: #a9c6cf }
 
+/* At the end of her swim, this leaves the gravel in sight. */
+.mingled.aside { grid-column: left; justify-self: start; max-width: 16rem }
+.mingled.aside footer { display: none }
+
 dialog.help { max-width: min(32rem, 100vw - 1.5rem); background: #082733 }
 
 /* On a phone, the two currents stand side by side, above the water that they make together. */

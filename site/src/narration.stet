@@ -42,7 +42,8 @@ table at_fork(has_tasted_left: Bool, has_tasted_right: Bool) -> Str {
   true  | true  => "Which fills more of home's outlines? Swim up that one."
 }
 
-// `left` is her strength. At a fork that's enough for either branch, so only rain can refuse her one.
+// `left` is her strength. At a fork that's enough for either branch, so only rain can refuse her
+// one.
 pub fn reason(refusal: Refusal, left: Int) -> Text {
   match refusal {
     :too_strong(branch, cost) =>

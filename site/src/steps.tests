@@ -37,9 +37,7 @@ pub fn swim(tab: BrowserTab, buttons: [Str]) {
 
 pub fn prompt(tab: BrowserTab) -> Text { tab.texts(css(".prompt")).join("") }
 
-pub fn wait_for(tab: BrowserTab, sky: Str) {
-  expect becomes_true(5m, () => tab.is_visible(sky))
-}
+pub fn wait_for(tab: BrowserTab, sky: Str) { expect becomes_true(5m, () => tab.is_visible(sky)) }
 
 // Presses each button, and only swims up under clear skies, so that each branch costs 10.
 pub fn swim_when_dry(tab: BrowserTab, buttons: [Str]) {

@@ -31,7 +31,11 @@ pub view Swimming() {
       <CurrentCard side={:left} branch={left}/>
       <CurrentCard side={:right} branch={right}/>
     }
-    <section class="panel mingled" aria-label="The mingled water">
+    <section
+      class="panel mingled"
+      class.aside={play.place.is_final()}
+      aria-label="The mingled water"
+    >
       <header>
         <h2>{@reach.name}</h2>
         <span class="flow-rate">{narration.flow(@reach, play.sky)}</span>

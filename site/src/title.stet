@@ -39,7 +39,9 @@ pub view Title() {
         <p class="about">
           "The {play.world.quest.river.name} has {@level.springs} streams. {promise(@level)}"
         </p>
-        if play.best is some(best) { <p class="best">"Best on this river: {best.with_commas()} eggs"</p> }
+        if play.best is some(best) {
+          <p class="best">"Best on this river: {best.with_commas()} eggs"</p>
+        }
         <footer>
           <button class="primary" autofocus on.click={play.start()}>"Swim in from the sea"</button>
           <button on.click={play.find_another_river(@level)}>

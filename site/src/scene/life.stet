@@ -40,14 +40,18 @@ pub fn paint_spring(brush: Brush, eye: Camera, x: F64, z: F64) {
   }
 }
 
-// Her eggs light up in the gravel one by one, as `laid` goes from 0 to 1.
-pub fn paint_eggs(brush: Brush, eye: Camera, x: F64, z: F64, laid: F64) {
+// Her eggs drift from `vent` into the gravel, as `laid` goes from 0 to 1. One in 35 is drawn.
+pub fn paint_eggs(brush: Brush, eye: Camera, vent: Point, x: F64, z: F64, eggs: Int, laid: F64) {
+  count = eggs / 35
   scale = eye.scale(z)
   brush.glow(eye.see(x, 1.0, z), 6.0 * scale, rgb(255, 206, 130), 0.4 * laid)
   brush.glow(eye.see(x, 0.1, z), 1.5 * scale, roe, 0.5 * laid)
-  for i in 0..(150.0 * laid).to_int_clamped(0, 150) {
+  for i in 0..count {
+    released = 0.75 * F64(i) / F64(count)
+    if laid <= released { break }
     (out, angle) = (0.075 * F64(i).sqrt(), 2.39996 * F64(i))
-    egg = eye.see(x + out * angle.cos(), 0.2 - 0.15 * out, z + 0.6 * out * angle.sin())
+    bed = eye.see(x + out * angle.cos(), 0.2 - 0.15 * out, z + 0.6 * out * angle.sin())
+    egg = vent.toward(bed, ramp(laid, released, released + 0.2))
     brush.load((roe * (0.8 + 0.2 * scatter(angle, 0.0))).css())
     brush.oval(egg, 0.045 * scale, 0.045 * scale)
     brush.load("#ffe9c4")

@@ -10,16 +10,19 @@ import ../rules/point { Point }
 const body_length = 1.9
 const rings = 18
 const staves = 18
+const scar = rgb(226, 220, 200)
 
 // Patches of skin overlap a little, or hairline gaps would show between them.
 const overlap = 1.3
 
 // `ripeness` goes from 0, for the silver of the sea, to 1, for the red in which she spawns.
-pub data Pose { x: F64, y: F64, z: F64, heading: F64, tail_beat: F64, ripeness: F64 }
+// `wear` is the part of her strength that has gone.
+pub data Pose { x: F64, y: F64, z: F64, heading: F64, tail_beat: F64, ripeness: F64, wear: F64 }
 
 // A place on her body. `along` is 0 at her nose and 1 at the root of her tail, and the others are
 // in meters from her spine.
 data Spot { along: F64, up: F64, out: F64 = 0.0 }
+Spot is vector
 
 // A flat patch of her. Markings are `lifted` toward the camera, so that they're drawn over the
 // skin.
@@ -36,6 +39,13 @@ pub fn Pose.paint(self, brush: Brush, eye: Camera) {
     brush.load(facet.tint.toward(eye.haze, 0.1).css())
     brush.shape(@outline(facet, eye))
   }
+}
+
+// Where on the screen her eggs come from.
+pub fn Pose.vent(self, eye: Camera) -> Point {
+  belly = on_skin(0.68, tau / 2.0)
+  (x, z) = @place(belly)
+  eye.see(x, @y + belly.up, z)
 }
 
 fn Pose.outline(self, facet: Facet, eye: Camera) -> List<Point> {
@@ -80,7 +90,7 @@ fn Pose.skin(self) -> List<Facet> {
         on_skin(along + overlap * long, angle + overlap * round),
         on_skin(along, angle + overlap * round),
       ],
-      tint: @skin_color(along, (angle + round / 2.0).cos()),
+      tint: @worn(@skin_color(along, (angle + round / 2.0).cos()), along, angle),
     }
   })
 }
@@ -93,6 +103,14 @@ fn Pose.skin_color(self, along: F64, height: F64) -> Color {
   flank.toward(back, ramp(height, 0.0, 1.0)) * between(0.62, 1.0, ramp(height, -1.1, 0.1))
 }
 
+// Her color drains, and pale scars spread over her.
+fn Pose.worn(self, tint: Color, along: F64, angle: F64) -> Color {
+  gray = rgb(1, 1, 1) * (0.27 * (tint.r + tint.g + tint.b))
+  blotch = (11.0 * along + 2.0 * (2.0 * angle).sin()).sin()
+  toughness = 0.7 + 0.4 * blotch + 0.3 * scatter(along, angle)
+  tint.toward(gray, 0.55 * @wear).toward(scar, 0.6 * ramp(@wear, toughness - 0.2, toughness + 0.5))
+}
+
 // Each fin is a fan of rays.
 fn Pose.fins(self) -> List<Facet> {
   tint = rgb(74, 116, 140).toward(rgb(104, 122, 76), @ripeness)
@@ -101,27 +119,32 @@ fn Pose.fins(self) -> List<Facet> {
     (1.2, 0.28), (1.19, 0.18), (1.16, 0.08), (1.14, 0.0), (1.16, -0.08), (1.19, -0.18),
     (1.2, -0.28),
   ]
-  var facets = fan(Spot { along: 0.94, up: 0.0 }, tail, 0.0, tint)
+  var facets = @fan(Spot { along: 0.94, up: 0.0 }, tail, 0.0, tint)
   dorsal = [(0.38, 0.23), (0.48, 0.43), (0.52, 0.37), (0.56, 0.3), (0.56, 0.2)]
-  facets.append(fan(Spot { along: 0.44, up: 0.23 }, dorsal, 0.0, red))
-  facets.append(fan(Spot { along: 0.8, up: 0.11 }, [(0.87, 0.17), (0.87, 0.08)], 0.0, red))
-  facets.append(fan(Spot { along: 0.7, up: -0.14 }, [(0.8, -0.29), (0.84, -0.09)], 0.0, red))
+  facets.append(@fan(Spot { along: 0.44, up: 0.23 }, dorsal, 0.0, red))
+  facets.append(@fan(Spot { along: 0.8, up: 0.11 }, [(0.87, 0.17), (0.87, 0.08)], 0.0, red))
+  facets.append(@fan(Spot { along: 0.7, up: -0.14 }, [(0.8, -0.29), (0.84, -0.09)], 0.0, red))
   for side in [-1.0, 1.0] {
     spread = side * (0.33 + 0.04 * (0.6 * @tail_beat).sin())
     facets.append(
-      fan(on_skin(0.23, side * 2.0), [(0.34, -0.24), (0.37, -0.18), (0.36, -0.12)], spread, tint)
+      @fan(on_skin(0.23, side * 2.0), [(0.34, -0.24), (0.37, -0.18), (0.36, -0.12)], spread, tint)
     )
-    facets.append(fan(on_skin(0.52, side * 2.6), [(0.6, -0.32), (0.63, -0.24)], 0.5 * spread, tint))
+    facets.append(
+      @fan(on_skin(0.52, side * 2.6), [(0.6, -0.32), (0.63, -0.24)], 0.5 * spread, tint)
+    )
   }
 
   facets
 }
 
-// Each of `tips` is how far along and how far up a ray ends.
-fn fan(root: Spot, tips: [(F64, F64)], out: F64, tint: Color) -> List<Facet> {
+// Each of `tips` is how far along and how far up a ray ends. Wear splits the web between them.
+fn Pose.fan(self, root: Spot, tips: [(F64, F64)], out: F64, tint: Color) -> List<Facet> {
   ends = tips.map(((along, up)) => Spot { along, up, out })
+  faded = tint.toward(scar, 0.35 * @wear)
   List.filled_by(ends.size - 1, i => {
-    Facet { corners: [root, ends[i], ends[i + 1]], tint: tint * (1.0 + 0.14 * F64(i % 2)) }
+    edge = (ends[i] + ends[i + 1]) / 2.0
+    split = edge + (root - edge) * (0.55 * @wear.powi(2))
+    Facet { corners: [root, ends[i], split, ends[i + 1]], tint: faded * (1.0 + 0.14 * F64(i % 2)) }
   })
 }
 

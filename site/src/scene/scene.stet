@@ -3,7 +3,7 @@ import ../brush { Brush }
 import ../color { Color, rgb }
 import ../rules/channel { Channel }
 import ../rules/easing { approach, ramp }
-import ../rules/game { Game, channel_at }
+import ../rules/game { Game, Place, channel_at }
 import ../rules/river
 import ../rules/weather { Rain, Weather }
 import ./camera { Camera }
@@ -28,6 +28,8 @@ pub type Scene {
   // How far the water has run, in meters.
   carried: F64 = 0.0,
   eggs_laid: F64 = 0.0,
+  wear: F64 = 0.0,
+  her_height: F64 = height_at(:at_sea),
 }
 
 pub fn Scene.new() -> Scene { Scene {} }
@@ -40,7 +42,17 @@ pub fn Scene.follow(edit self, run: Game, seconds: F64) {
   @rain = approach(@rain, heaviness(run.sky()), 0.8, seconds)
   @carried += current_speed * (1.0 + @rain) * seconds
   @eggs_laid = if run.place == :at_home { approach(@eggs_laid, 1.0, 0.7, seconds) } else { 0.0 }
+  used = 1.0 - F64(run.journey.strength) / F64(run.journey.started_with)
+  @wear = approach(@wear, used, 1.0, seconds)
+  @her_height = approach(@her_height, height_at(run.place), 0.9, seconds)
   @time += seconds
+}
+
+// In meters above the bed. She goes down to lay her eggs, and sinks right onto it when she's spent.
+table height_at(place: Place) -> F64 {
+  :at_home => 0.95
+  :spent   => 0.28
+  else     => 1.35
 }
 
 // From 0 when it's dry to 1 in a downpour.
@@ -82,9 +94,10 @@ pub fn Scene.paint(self, brush: Brush, width: F64, height: F64, run: Game) {
     z -= 1.0
   }
 
-  if run.place == :at_home {
+  if run.clutch() is some(clutch) {
     home = channel_at(quest.river, quest.way_home)
-    life.paint_eggs(brush, eye, home.head_x, home.pool() + 1.0, @eggs_laid)
+    vent = @pose(run).vent(eye)
+    life.paint_eggs(brush, eye, vent, home.head_x, home.pool() + 1.0, clutch.laid, @eggs_laid)
   }
 
   @pose(run).paint(brush, eye)
@@ -99,8 +112,16 @@ fn in_view(run: Game) -> Surroundings {
 fn Scene.pose(self, run: Game) -> Pose {
   her = run.salmon
   ripeness = ramp(her.z, 0.0, F64(run.journey.quest.way_home.size) * channel.length)
-  y = 1.35 + 0.04 * (1.3 * @time).sin()
-  Pose { x: her.x, y, z: her.z, heading: her.heading, tail_beat: her.tail_beat, ripeness }
+  y = @her_height * (1.0 + 0.03 * (1.3 * @time).sin())
+  Pose {
+    x: her.x,
+    y,
+    z: her.z,
+    heading: her.heading,
+    tail_beat: her.tail_beat,
+    ripeness,
+    wear: @wear,
+  }
 }
 
 fn Scene.paint_slice(self, brush: Brush, eye: Camera, around: Surroundings, z: F64) {

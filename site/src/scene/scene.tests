@@ -1,4 +1,4 @@
-import test_tabs { BrowserTab, css }
+import test_tabs { BrowserTab, css, wait }
 import ../rules/samples { small_quest }
 import ../steps { at_first_fork, swim }
 
@@ -34,4 +34,37 @@ test "each side of the pool has its own current's colors" with test_tabs {
   (left_green, left_warm) = green_and_warm(tab, 100)
   (right_green, right_warm) = green_and_warm(tab, 820)
   expect left_green > 3 * left_warm and right_warm > right_green
+}
+
+test "she looks more worn after each swim, and only sinks once she's spent" {
+  var run = Game(small_quest(), 4), picture = Scene(), wear = -1.0
+  run.start()
+  while run.place != :spent {
+    expect picture.pose(run).y > 1.3
+    had = run.journey.strength
+    if run.place == :at_fork { run.ascend(:left) } else { run.drop_back() }
+    for _ in 0..100 {
+      run.advance(0.1)
+      picture.follow(run, 0.1)
+    }
+
+    if run.journey.strength < had { expect picture.pose(run).wear > wear + 0.1 }
+    wear = picture.pose(run).wear
+  }
+
+  expect picture.pose(run).y < 0.35 and 0.85 < wear <= 1.0
+}
+
+test "when she's spent she lies on the bed, faded, and with no eggs" with test_tabs {
+  set_time_limit(3m)
+  tab = at_first_fork()
+  swim(tab, ["Swim up left", "Swim up left", "Swim up left"])
+  red = tab.color_at(css(".underwater"), 640.0, 445.0)
+  expect red.r > 180 and red.r > red.g + 90
+  for _ in 0..2 { swim(tab, ["Drop back", "Swim up left"]) }
+  wait(2s)
+  expect tab.color_at(css(".underwater"), 640.0, 445.0).r < 120
+  faded = tab.color_at(css(".underwater"), 640.0, 615.0)
+  expect faded.r > 140 and faded.r < faded.g + 90
+  expect tab.color_at(css(".underwater"), 560.0, 585.0).r < 120
 }
