@@ -75,7 +75,10 @@ button:has(.cost) { padding-block: 0 }
 .mingled.aside { grid-column: left; justify-self: start; max-width: 16rem }
 .mingled.aside footer { display: none }
 
-dialog.help { max-width: min(32rem, 100vw - 1.5rem); background: #082733 }
+dialog.help { width: 42rem; max-width: calc(100vw - 1.5rem); padding-bottom: 0; background: #082733 }
+
+/* The help may have to scroll. Its buttons stay in view, so that their focus doesn't skip its top. */
+dialog.help .row { position: sticky; bottom: 0; padding-block: 0.8rem 1.2rem; background: #082733 }
 
 /* On a phone, the two currents stand side by side, above the water that they make together. */
 @media (max-width: 62rem) {

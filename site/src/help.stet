@@ -21,6 +21,21 @@ pub view Help() {
         "Rain can make the trace clearer or fainter, but never turns it the wrong way. If a fork is "
         "too close to call, wait for the weather to change."
       </p>
+      <h2>"Her strength"</h2>
+      <p>
+        "She stopped eating when she left the sea, so her strength never comes back. Swimming up a "
+        "branch costs 10 each time, and more while rain swells it. A hint costs 8, once for each "
+        "fork. Tasting, waiting and dropping back are free."
+      </p>
+      <p>
+        "She won't take a branch that costs more than she has, or a hint that would leave her less "
+        "than 10. She looks more worn as her bar runs down. If she reaches any pool but home with "
+        "less than 10, she's spent."
+      </p>
+      <p>
+        "At home she lays 3,000 eggs, plus 50 for each point left, less 10 for each second, and never "
+        "fewer than 500. So waiting out a flood has a price. This browser keeps each river's best."
+      </p>
       <shortcuts.Sheet commands={controls.commands}/>
       <div class="row">
         <button class="primary" autofocus on.click={play.resume()}>"Swim on"</button>

@@ -69,3 +69,17 @@ test "from the sea to the ending, the ? key works just where its button does" {
   expect tab.is_visible("Home is the Shadow Burn")
   check_help_key(tab)
 }
+
+test "the help explains her strength, and opens at its top on a small phone" {
+  set_time_limit(2m)
+  tab = at_first_fork()
+  tab.resize(320, 568)
+  tab.press("?")
+  wait(1s)
+  for words in ["costs 10", "A hint costs 8", "she's spent", "3,000 eggs"] {
+    expect tab.has_text(css(".help"), words)
+  }
+
+  button = tab.bounding_box("Swim on")
+  expect tab.bounding_boxes(css(".help h2"))[0].y >= 0.0 and button.y + button.height <= 568.0
+}
