@@ -44,8 +44,9 @@ test "the first swim home is a new best, which outlasts an equal swim, a worse o
 
   tab.reload()
   expect best_shown(tab) == "Best on this river: 5,380 eggs"
+  button = tab.bounding_box("Long river")
   tab.click("Long river")
-  expect best_shown(tab) == ""
+  expect best_shown(tab) == "" and tab.bounding_box("Long river").y == button.y
 }
 
 test "a best is kept from the moment that she's home, beside one that another tab saved" {

@@ -26,6 +26,10 @@ pub view Title() {
         <Blend taste={play.world.quest.home.taste}/>
       </section>
       <section>
+        // The panel grows upward, so up here this moves no button as it comes and goes.
+        if play.best is some(best) {
+          <p class="best">"Best on this river: {best.with_commas()} eggs"</p>
+        }
         <div class="segmented" role="group" aria-label="Size of river">
           for choice in Level.all {
             <button
@@ -39,9 +43,6 @@ pub view Title() {
         <p class="about">
           "The {play.world.quest.river.name} has {@level.springs} streams. {promise(@level)}"
         </p>
-        if play.best is some(best) {
-          <p class="best">"Best on this river: {best.with_commas()} eggs"</p>
-        }
         <footer>
           <button class="primary" autofocus on.click={play.start()}>"Swim in from the sea"</button>
           <button on.click={play.find_another_river(@level)}>
