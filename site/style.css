@@ -80,6 +80,11 @@ dialog.help { width: 42rem; max-width: calc(100vw - 1.5rem); padding-bottom: 0; 
 /* The help may have to scroll. Its buttons stay in view, so that their focus doesn't skip its top. */
 dialog.help .row { position: sticky; bottom: 0; padding-block: 0.8rem 1.2rem; background: #082733 }
 
+/* A small map has no room for the zoom buttons, so they go under it. */
+@container map (max-width: 34rem) {
+  .zoomable > .zoomable-buttons { position: static; justify-content: end; margin-top: 0.4rem }
+}
+
 /* On a phone, the two currents stand side by side, above the water that they make together. */
 @media (max-width: 62rem) {
   .swimming {

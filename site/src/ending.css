@@ -8,7 +8,7 @@
   animation: surface 1s;
 }
 
-figure { flex: 9 1 22rem; max-width: max(22rem, 100dvh - 4.5rem); margin: 0 }
+figure { container: map / inline-size; flex: 9 1 22rem; max-width: max(22rem, 100dvh - 4.5rem); margin: 0 }
 .chart { display: block; width: 100%; height: auto }
 figcaption { margin-top: 0.4rem; color: #a9c6cf; text-align: center }
 

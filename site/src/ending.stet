@@ -54,15 +54,20 @@ pub view Ending() {
 
 fn unfold(canvas: HTMLCanvasElement) {
   brush = Brush { pen: canvas.get_context("2d") else return }
-  paper = Sheet(play.world.quest.river, play.world.level.radius)
+  var paper = Sheet(play.world.quest.river, play.world.level.radius)
   began = await Window.next_frame()
   while not Window.matches_media("(prefers-reduced-motion: reduce)") {
     seconds = (await Window.next_frame() - began) / 1000.0
     if seconds >= chart.seconds_to_draw { break }
+    paper.fit_lettering(F64(canvas.client_width))
     chart.paint(brush, paper, play.world, play.journey, seconds)
   }
 
-  chart.paint(brush, paper, play.world, play.journey, chart.seconds_to_draw)
+  loop {
+    paper.fit_lettering(F64(canvas.client_width))
+    chart.paint(brush, paper, play.world, play.journey, chart.seconds_to_draw)
+    await Window.wait_for(["resize"])
+  }
 }
 
 view Eggs(clutch: Clutch) {

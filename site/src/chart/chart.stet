@@ -33,11 +33,13 @@ pub fn paint(brush: Brush, paper: Sheet, world: Watershed, trip: Journey, second
 // The names of the lands, and of the springs that she reached in this fraction of her journey.
 // A wrong spring goes without if there's no room, since the list of her choices names it too.
 fn labels(paper: Sheet, lands: [Land], trip: Journey, swum: F64) -> List<Label> {
-  var placed = country.land_labels(paper, lands)
+  var placed = country.labels(paper, lands)
 
   // Home's name is the last to show, but it has the first pick of places.
   stream = trip.quest.home_stream()
-  home = label.beside("{stream.name} (home)", paper.place(stream.head), 46.0, home_color, placed)
+  source = paper.place(stream.head)
+  home = Label("{stream.name} (home)", source, paper.lettering, home_color)
+      .beside(source, 46.0, placed)
     else panic("the lands' names leave no room for home's")
   placed.push(home)
 
@@ -46,7 +48,8 @@ fn labels(paper: Sheet, lands: [Land], trip: Journey, swum: F64) -> List<Label> 
     reach = trip.quest.river.at(leg.turns)
     is_wrong_spring = reach.source is :spring(_) and leg.turns != trip.quest.way_home
     if not is_wrong_spring or placed.any(other => other.words == reach.name) { continue }
-    name = label.beside(reach.name, paper.place(reach.head), 24.0, trail_color, placed)
+    head = paper.place(reach.head)
+    name = Label(reach.name, head, paper.lettering, trail_color).beside(head, 24.0, placed)
     placed.push(name else continue)
   }
 

@@ -1,5 +1,5 @@
 // Reads the ending's map back from its pixels.
-import test_tabs { BrowserTab, css, wait }
+import test_tabs { BoundingBox, BrowserTab, css, wait }
 import ../color { Color }
 import ../rules/bucket { Bucket, reaches_of }
 import ../rules/river { Side }
@@ -142,9 +142,10 @@ test "however she wanders, her trail is within 30 pixels of a stream that she sw
 
 fn are_apart(one: Label, other: Label) -> Bool {
   (left, right) = if one.center.x < other.center.x { (one, other) } else { (other, one) }
-  end_of_left = left.center.x + label.width_for(left.words) / 2.0
-  start_of_right = right.center.x - label.width_for(right.words) / 2.0
-  end_of_left <= start_of_right or (one.center.y - other.center.y).abs() >= 44.0
+  end_of_left = left.center.x + left.width / 2.0
+  start_of_right = right.center.x - right.width / 2.0
+  end_of_left <= start_of_right
+    or (one.center.y - other.center.y).abs() >= (one.height + other.height) / 2.0
 }
 
 test "the spring next to home can be read on great river 27" {
@@ -153,13 +154,23 @@ test "the spring next to home can be read on great river 27" {
   trip =
     wander(world, way[..5].map(side => some(side)) + [some(way[5].other()), none, some(way[5])])
   names = labels(Sheet(world.quest.river, 16.0), world.lands, trip, 1.0)
-  expect names.size == 6 and are_apart(names[4], names[5])
+  expect names.size == 8 and are_apart(names[6], names[7])
+}
+
+// Lettering is the same on any map that's wider than this.
+type ShownWidth = Int where 0 <= it <= 600
+
+fn sheet_for(world: Watershed, shown_width: Int) -> Sheet {
+  var paper = Sheet(world.quest.river, world.level.radius)
+  paper.fit_lettering(F64(shown_width))
+  paper
 }
 
 test "whichever springs she tries, home is named, and no name covers another" (
   number: RiverNumber,
   level: Level,
   tries: List<u8>,
+  shown_width: ShownWidth,
 ) {
   set_time_limit(2m)
   world = Watershed(number, level)
@@ -172,7 +183,41 @@ test "whichever springs she tries, home is named, and no name covers another" (
   }
 
   for side in world.quest.way_home { moves.push(side) }
-  names = labels(Sheet(world.quest.river, level.radius), world.lands, wander(world, moves), 1.0)
+  names = labels(sheet_for(world, shown_width), world.lands, wander(world, moves), 1.0)
   expect names.any(name => name.words == "{world.quest.home_stream().name} (home)")
   for i, name in names { expect names[..i].all(other => are_apart(name, other)) }
+}
+
+// The part of the window in which the letters of "The sea" are, going by their pixels.
+fn sea_letters(tab: BrowserTab) -> BoundingBox {
+  map = tab.bounding_box(css(".chart"))
+  var left = map.width, right = 0.0, top = map.height, bottom = 0.0
+  for across in -30..=30 {
+    for up in 2..=18 by 2 {
+      (x, y) = (0.66 * map.width + F64(across), map.height - F64(up))
+      if tab.color_at(css(".chart"), x, y).r < 120 { continue }
+      (left, right, top, bottom) = (min(left, x), max(right, x), min(top, y), max(bottom, y))
+    }
+  }
+
+  BoundingBox { x: map.x + left, y: map.y + top, width: right - left, height: bottom - top }
+}
+
+test "on a phone, the names grow, and the zoom buttons are off the sea's" {
+  set_time_limit(4m)
+  tab = at_first_fork(level: "great", number: 2024)
+  tab.set_reduced_motion(true)
+  for side in Watershed(2024, :great).quest.way_home { swim(tab, ["Swim up {side.name}"]) }
+  wait(5s)
+  for (width, height) in [(390, 800), (320, 568), (740, 360), (590, 900)] {
+    tab.resize(width, height)
+    wait(1s)
+
+    // In letters of 14 pixels, it's about 39 wide. If they hadn't grown, it would be 24 at 390.
+    letters = sea_letters(tab)
+    buttons = tab.bounding_boxes(css("figure button"))
+    expect letters.width > 36.0
+    expect buttons.size == 3 and not buttons.any(button => button.overlaps(letters))
+    expect not tab.overflows_horizontally(css("html"))
+  }
 }

@@ -10,6 +10,7 @@ import ./label { Label }
 import ./sheet { Sheet, side }
 
 const foam = rgb(150, 205, 230)
+const scale_bar = Point { x: 70.0, y: side - 34.0 }
 
 pub fn paint(brush: Brush, paper: Sheet, lands: [Land]) {
   brush.load(sheet.night.css())
@@ -60,15 +61,22 @@ fn paint_sea(brush: Brush, paper: Sheet) {
     )
   }
 
-  bar = Point { x: 70.0, y: side - 34.0 }
-  five_kilometers = Point { x: 5.0 * paper.pixels_per_kilometer() }
-  brush.line([bar, bar + five_kilometers], 4.0, foam.css())
-  Label("5 km", bar + five_kilometers / 2.0 - Point { y: 30.0 }, foam).paint(brush)
-  Label("The sea", Point { x: 0.66 * side, y: side - 55.0 }, foam).paint(brush)
+  brush.line([scale_bar, scale_bar + five_kilometers(paper)], 4.0, foam.css())
+}
+
+fn five_kilometers(paper: Sheet) -> Point { Point { x: 5.0 * paper.pixels_per_kilometer() } }
+
+// The words that are on the map wherever she went.
+pub fn labels(paper: Sheet, lands: [Land]) -> List<Label> {
+  over_bar = scale_bar + five_kilometers(paper) / 2.0 - Point { y: paper.lettering / 2.0 + 8.0 }
+  land_labels(paper, lands) + [
+    Label("5 km", over_bar, paper.lettering, foam),
+    Label("The sea", Point { x: 0.66 * side, y: side - 55.0 }, paper.lettering, foam),
+  ]
 }
 
 // Each land's name goes in its own corner of the map, clear of the streams.
-pub fn land_labels(paper: Sheet, lands: [Land]) -> List<Label> {
+fn land_labels(paper: Sheet, lands: [Land]) -> List<Label> {
   lands.map(land => {
     corner = Point {
       x: (0.86).copysign(land.center.x),
@@ -76,6 +84,6 @@ pub fn land_labels(paper: Sheet, lands: [Land]) -> List<Label> {
     }
 
     at = paper.place(corner * paper.radius)
-    Label("The {land.flavor.land}", at, color.of_flavor(land.flavor))
+    Label("The {land.flavor.land}", at, paper.lettering, color.of_flavor(land.flavor))
   })
 }
