@@ -3,6 +3,7 @@ import browser
 import extra/zoomable { Zoomable }
 import ./brush { Brush }
 import ./chart/chart
+import ./chart/label { Label }
 import ./chart/sheet { Sheet }
 import ./play
 import ./rules/eggs { Clutch }
@@ -27,6 +28,7 @@ pub view Ending() {
       </Zoomable>
       <figcaption>
         "The blue dashes are her path. Each stream is striped with its own taste."
+        if play.place == :spent { " The cross is where she stopped." }
       </figcaption>
     </figure>
     <section class="story">
@@ -55,18 +57,23 @@ pub view Ending() {
 fn unfold(canvas: HTMLCanvasElement) {
   brush = Brush { pen: canvas.get_context("2d") else return }
   var paper = Sheet(play.world.quest.river, play.world.level.radius)
+  var names = List<Label>(), named_for: Int? = none
   began = await Window.next_frame()
-  while not Window.matches_media("(prefers-reduced-motion: reduce)") {
-    seconds = (await Window.next_frame() - began) / 1000.0
-    if seconds >= chart.seconds_to_draw { break }
-    paper.fit_lettering(F64(canvas.client_width))
-    chart.paint(brush, paper, play.world, play.journey, seconds)
-  }
-
   loop {
-    paper.fit_lettering(F64(canvas.client_width))
-    chart.paint(brush, paper, play.world, play.journey, chart.seconds_to_draw)
-    await Window.wait_for(["resize"])
+    elapsed = (await Window.next_frame() - began) / 1000.0
+    is_done =
+      elapsed >= chart.seconds_to_draw or Window.matches_media("(prefers-reduced-motion: reduce)")
+
+    // Finding room for the names is too slow to do on every frame.
+    if named_for != canvas.client_width {
+      named_for = canvas.client_width
+      paper.fit_lettering(F64(canvas.client_width))
+      names = chart.labels(paper, play.world.lands, play.journey)
+    }
+
+    seconds = if is_done { chart.seconds_to_draw } else { elapsed }
+    chart.paint(brush, paper, play.world, play.journey, names, seconds)
+    if is_done { await Window.wait_for(["resize"]) }
   }
 }
 

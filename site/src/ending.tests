@@ -1,4 +1,6 @@
 import test_tabs { BrowserTab, css, wait }
+import ./rules/point { Point }
+import ./rules/watershed { Watershed }
 import ./steps {
   at_ending_after_detour, at_first_fork, prompt, swim, swim_when_dry, wait_for,
   with_17_in_a_downpour,
@@ -51,6 +53,12 @@ test "home with nothing left after 4:20, she lays 500 eggs" {
   expect tab.texts(css(".sum")) == ["3,000 + 0 − 2,600 = 400, but she never lays fewer than 500"]
 }
 
+fn color_on_great_map(tab: BrowserTab, at: Point) -> (Int, Int, Int) {
+  side = tab.bounding_box(css(".chart")).width
+  pixel = tab.color_at(css(".chart"), side * (0.5 + at.x / 35.84), side * (0.93 - at.y / 35.84))
+  (pixel.r, pixel.g, pixel.b)
+}
+
 test "when she's spent, the ending says where, and has no word of eggs or young" {
   set_time_limit(5m)
   tab = with_17_in_a_downpour()
@@ -64,6 +72,15 @@ test "when she's spent, the ending says where, and has no word of eggs or young"
   expect tab.texts(css(".ledger dd")) == ["133", "114", "16", "3"]
   expect tab.texts(css(".paid")) == List<Text>.filled(10, "Cost 10") + ["Cost 14"]
   expect not ["egg", "young"].any(word => tab.screen().lower_ascii().contains(word))
+
+  // The map has a light at home, and a dark cross on a blue disc at the second fork.
+  tab.resize(1280, 800)
+  wait(8s)
+  quest = Watershed(2024, :great).quest
+  stop = quest.river.at([:right]).head
+  expect color_on_great_map(tab, quest.home_stream().head) == (255, 226, 170)
+  expect color_on_great_map(tab, stop) == (16, 34, 38)
+  expect color_on_great_map(tab, stop - Point { x: 0.4 }) == (96, 205, 255)
 }
 
 // Whether her blue trail passes within about 300 meters of this place, which is in kilometers.

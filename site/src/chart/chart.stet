@@ -9,7 +9,7 @@ import ../rules/river { Reach, stays_in }
 import ../rules/taste { Flavor }
 import ../rules/watershed { Land, Watershed }
 import ./country
-import ./label { Label }
+import ./label { Label, Spot }
 import ./sheet { Sheet, width_of }
 
 // The streams spread up from the sea, and then her trail follows them.
@@ -18,7 +18,14 @@ pub const seconds_to_draw = 7.0
 const trail_color = rgb(96, 205, 255)
 const home_color = rgb(255, 226, 170)
 
-pub fn paint(brush: Brush, paper: Sheet, world: Watershed, trip: Journey, seconds: F64) {
+pub fn paint(
+  brush: Brush,
+  paper: Sheet,
+  world: Watershed,
+  trip: Journey,
+  all_names: [Label],
+  seconds: F64,
+) {
   whole_river = trip.quest.river
   legs = logbook.legs(trip)
   country.paint(brush, paper, world.lands)
@@ -26,34 +33,63 @@ pub fn paint(brush: Brush, paper: Sheet, world: Watershed, trip: Journey, second
 
   swum = ramp(seconds, 1.0, seconds_to_draw)
   brush.dashes(first_part(trail(paper, whole_river, legs), swum), 8.0, trail_color.css())
-  for name in labels(paper, world.lands, trip, swum) { name.paint(brush) }
-  if swum == 1.0 { mark_home(brush, paper.place(trip.quest.home_stream().head)) }
-}
-
-// The names of the lands, and of the springs that she reached in this fraction of her journey.
-// A wrong spring goes without if there's no room, since the list of her choices names it too.
-fn labels(paper: Sheet, lands: [Land], trip: Journey, swum: F64) -> List<Label> {
-  var placed = country.labels(paper, lands)
-
-  // Home's name is the last to show, but it has the first pick of places.
-  stream = trip.quest.home_stream()
-  source = paper.place(stream.head)
-  home = Label("{stream.name} (home)", source, paper.lettering, home_color)
-      .beside(source, 46.0, placed)
-    else panic("the lands' names leave no room for home's")
-  placed.push(home)
-
-  legs = logbook.legs(trip)
-  for leg in first_part(legs, swum) {
-    reach = trip.quest.river.at(leg.turns)
-    is_wrong_spring = reach.source is :spring(_) and leg.turns != trip.quest.way_home
-    if not is_wrong_spring or placed.any(other => other.words == reach.name) { continue }
-    head = paper.place(reach.head)
-    name = Label(reach.name, head, paper.lettering, trail_color).beside(head, 24.0, placed)
-    placed.push(name else continue)
+  names = all_names.filter(name => name.shown_from <= swum)
+  for name in names { name.paint_pointer(brush) }
+  if swum == 1.0 {
+    mark_home(brush, paper.place(trip.quest.home_stream().head))
+    if stopped_short(trip) { mark_stop(brush, paper.place(trip.reach().head)) }
   }
 
-  placed.filter(name => name != home or swum == 1.0)
+  for name in names { name.paint(brush) }
+}
+
+fn stopped_short(trip: Journey) -> Bool { trip.turns != trip.quest.way_home }
+
+// The names of the lands, and of the places that she reached. They take their places in this order.
+// A wrong spring goes without if there's no room, since the list of her choices names it too.
+pub fn labels(paper: Sheet, lands: [Land], trip: Journey) -> List<Label> {
+  (whole_river, legs, stream) = (trip.quest.river, logbook.legs(trip), trip.quest.home_stream())
+  path = label.spots_along(trail(paper, whole_river, legs), 14.0)
+  home = Spot { at: paper.place(stream.head), radius: 45.0 }
+  stop = Spot { at: paper.place(trip.reach().head), radius: 36.0 }
+  forks = forks_chosen_at(paper, whole_river, legs)
+  marks = forks.map(fork => fork.spot) + [home, stop]
+
+  var placed = country.labels(paper, lands)
+  homes = Label("{stream.name} (home)", home.at, paper.lettering, home_color).delayed(1.0)
+  placed.push(homes.beside(home, placed, marks, path) else panic("there's no room for home's name"))
+  if stopped_short(trip) {
+    name = Label("{trip.reach().name} (spent)", stop.at, paper.lettering, trail_color).delayed(1.0)
+    if name.beside(stop, placed, marks, path, rings: 12) is some(found) { placed.push(found) }
+  }
+
+  for i, leg in legs {
+    reach = whole_river.at(leg.turns)
+    is_wrong_spring = reach.source is :spring(_) and leg.turns != trip.turns
+    if not is_wrong_spring or placed.any(other => other.words == reach.name) { continue }
+    head = Spot { at: paper.place(reach.head), radius: 23.0 }
+    name = Label(reach.name, head.at, paper.lettering, trail_color)
+    found = name.beside(head, placed, marks, path, rings: 2) else continue
+    placed.push(found.delayed(F64(i + 1) / F64(legs.size)))
+  }
+
+  placed
+}
+
+// `number` counts from the sea, as it does in the list of her choices.
+data Fork { number: Int, spot: Spot }
+
+fn forks_chosen_at(paper: Sheet, whole_river: Reach, legs: [Leg]) -> List<Fork> {
+  proved require every leg in legs { stays_in(whole_river, leg.turns) }
+
+  var forks = List<Fork>()
+  for leg in legs {
+    spot = Spot { at: paper.place(whole_river.at(leg.turns).mouth), radius: 16.0 }
+    fork = Fork { number: leg.turns.size, spot }
+    if not leg.turns.is_empty() and not forks.has(fork) { forks.push(fork) }
+  }
+
+  forks
 }
 
 fn first_part<T>(items: [T], fraction: F64) -> [T] {
@@ -104,4 +140,13 @@ fn mark_home(brush: Brush, at: Point) {
   brush.ring(at, 32.0, 32.0, 4.0, home_color.css())
   brush.load(home_color.css())
   brush.oval(at, 17.0, 17.0)
+}
+
+// A cross, on a disc of her trail's color.
+fn mark_stop(brush: Brush, at: Point) {
+  brush.load(trail_color.css())
+  brush.oval(at, 28.0, 28.0)
+  for arm in [Point { x: 11.0, y: 11.0 }, Point { x: 11.0, y: -11.0 }] {
+    brush.line([at - arm, at + arm], 7.0, sheet.night.css())
+  }
 }

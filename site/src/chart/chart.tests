@@ -153,7 +153,7 @@ test "the spring next to home can be read on great river 27" {
   way = world.quest.way_home
   trip =
     wander(world, way[..5].map(side => some(side)) + [some(way[5].other()), none, some(way[5])])
-  names = labels(Sheet(world.quest.river, 16.0), world.lands, trip, 1.0)
+  names = labels(Sheet(world.quest.river, 16.0), world.lands, trip)
   expect names.size == 8 and are_apart(names[6], names[7])
 }
 
@@ -183,9 +183,67 @@ test "whichever springs she tries, home is named, and no name covers another" (
   }
 
   for side in world.quest.way_home { moves.push(side) }
-  names = labels(sheet_for(world, shown_width), world.lands, wander(world, moves), 1.0)
+  names = labels(sheet_for(world, shown_width), world.lands, wander(world, moves))
   expect names.any(name => name.words == "{world.quest.home_stream().name} (home)")
   for i, name in names { expect names[..i].all(other => are_apart(name, other)) }
+}
+
+// Whether any of a label is within `margin` of this place.
+fn is_over(name: Label, at: Point, margin: F64) -> Bool {
+  (at.x - name.center.x).abs() < name.width / 2.0 + margin
+    and (at.y - name.center.y).abs() < name.height / 2.0 + margin
+}
+
+// She tries these wrong springs in turn, and then makes for home, for as long as her strength
+// lasts.
+fn after_trying(world: Watershed, tries: [u8]) -> Journey {
+  ways = world.quest.river.ways_to_springs().filter(way => way != world.quest.way_home)
+  var trip = Journey(world.quest)
+  for way in tries.map(nth => copy ways[Int(nth) % ways.size]) + [world.quest.way_home] {
+    while trip.turns != way and trip.strength >= 10 {
+      is_on_the_way = way.starts_with(trip.turns)
+      _ = if is_on_the_way { trip.ascend(way[trip.turns.size], :dry) } else { trip.drop_back(:dry) }
+    }
+  }
+
+  trip
+}
+
+fn places_of_choices(paper: Sheet, trip: Journey) -> List<Point> {
+  ascents = trip.moves.filter(move => move.is_upstream)
+  ascents.map(move => paper.place(trip.quest.river.at(move.turns).mouth))
+}
+
+fn is_home_named_in_the_clear(paper: Sheet, world: Watershed, trip: Journey) -> Bool {
+  names = labels(paper, world.lands, trip)
+  home = names.first_where(name => name.words.ends_with("(home)")) else return false
+  path = trail(paper, world.quest.river, logbook.legs(trip))
+  for i in 1..path.size {
+    for part in [0.0, 0.25, 0.5, 0.75, 1.0] {
+      if is_over(home, path[i - 1].toward(path[i], part), 4.0) { return false }
+    }
+  }
+
+  not places_of_choices(paper, trip).any(at => is_over(home, at, 10.0))
+}
+
+test "on the narrowest phone, home's name finds room past a fork, or far across her trail" {
+  (number, tries) = each((9920, List<u8>()), (8736, List.filled(1, u8(39))))
+  world = Watershed(number, :great)
+  expect is_home_named_in_the_clear(sheet_for(world, 280), world, after_trying(world, tries))
+}
+
+test "home's name is off her trail and her forks, whether she gets there or not" (
+  number: RiverNumber,
+  level: Level,
+  tries: List<u8>,
+  shown_width: ShownWidth,
+) {
+  set_time_limit(2m)
+  world = Watershed(number, level)
+  paper = sheet_for(world, shown_width)
+  expect is_home_named_in_the_clear(paper, world, after_trying(world, []))
+  expect is_home_named_in_the_clear(paper, world, after_trying(world, tries))
 }
 
 // The part of the window in which the letters of "The sea" are, going by their pixels.

@@ -11,6 +11,10 @@ pub type Label {
   pub readonly width: F64,
   pub readonly height: F64,
   tint: Color,
+  // A line is drawn to this, for a label that's too far from what it names.
+  pub readonly points_to: Point? = none,
+  // It shows once this fraction of her trail has been drawn.
+  pub readonly shown_from: F64 = 0.0,
 }
 
 // Words are squeezed to this if their font is wider, so a label's place doesn't depend on the font.
@@ -20,26 +24,81 @@ pub fn Label.new(words: Str, at: Point, height: F64, tint: Color) -> Label {
   Label { words, center: at, width: width_for(words, height), height, tint }.moved_to(at)
 }
 
+pub fn Label.delayed(self, shown_from: F64) -> Label { Label { ..self, shown_from } }
+
 fn Label.moved_to(self, at: Point) -> Label {
   (across, down) = (@width / 2.0 + 30.0, @height / 2.0 + 14.0)
   center = Point { x: at.x.clamp(across, side - across), y: at.y.clamp(down, side - down) }
   Label { ..self, center }
 }
 
-// This label, `gap` pixels from `at`, on the first side of it that the others have left free.
-pub fn Label.beside(self, at: Point, gap: F64, others: [Label]) -> Label? {
-  (up, right) = (Point { y: -gap - @height / 2.0 }, Point { x: gap + @width / 2.0 })
-  for offset in [up, right, -right, -up] {
-    placed = @moved_to(at + offset)
-    if not others.any(other => other.overlaps(placed)) { return placed }
+// A round part of the map that a label should leave in sight.
+pub data Spot { at: Point, radius: F64 }
+
+// Enough spots to cover the line through these points, with no gaps.
+pub fn spots_along(points: [Point], radius: F64) -> List<Spot> {
+  var spots = List<Spot>()
+  for i in 1..points.size {
+    steps = 1 + ((points[i] - points[i - 1]).length() / radius).to_int_clamped()
+    for step in 0..steps {
+      at = points[i - 1].toward(points[i], (F64(step) + 0.5) / F64(steps))
+      spots.push(Spot { at, radius })
+    }
   }
 
-  none
+  spots
+}
+
+// The sides of a spot come first, and then the places between them.
+const directions = [
+  (0.0, -1.0), (1.0, 0.0), (-1.0, 0.0), (0.0, 1.0), (0.5, -1.0), (-0.5, -1.0), (0.5, 1.0),
+  (-0.5, 1.0), (1.0, -0.5), (-1.0, -0.5), (1.0, 0.5), (-1.0, 0.5), (0.9, -0.9), (-0.9, -0.9),
+  (0.9, 0.9), (-0.9, 0.9),
+]
+
+// This label, as near to `spot` as it can be without covering that, one of `marks` or another label.
+// It keeps off `scenery` too, if there's room. It tries this many `rings` round the spot, and all 90
+// reach across the sheet.
+pub fn Label.beside(
+  self,
+  spot: Spot,
+  others: [Label],
+  marks: [Spot],
+  scenery: [Spot],
+  rings: Int = 90,
+) -> Label? {
+  var second_best: Label? = none
+  for ring in 0..rings {
+    gap = spot.radius + 1.0 + 20.0 * F64(ring)
+    for (x, y) in directions {
+      offset = Point { x: x * (gap + @width / 2.0), y: y * (gap + @height / 2.0) }
+      var placed = @moved_to(spot.at + offset)
+      if ring > 1 { placed.points_to = spot.at }
+      if placed.covers(spot) or marks.any(mark => placed.covers(mark)) { continue }
+      if others.any(other => other.overlaps(placed)) { continue }
+      if not scenery.any(part => placed.covers(part)) { return placed }
+      if second_best is none { second_best = placed }
+    }
+  }
+
+  second_best
 }
 
 fn Label.overlaps(self, other: Label) -> Bool {
   apart = @center - other.center
   apart.x.abs() < (@width + other.width) / 2.0 and apart.y.abs() < (@height + other.height) / 2.0
+}
+
+fn Label.nearest_to(self, at: Point) -> Point {
+  (apart, across, down) = (at - @center, @width / 2.0, @height / 2.0)
+  @center + Point { x: apart.x.clamp(-across, across), y: apart.y.clamp(-down, down) }
+}
+
+fn Label.covers(self, spot: Spot) -> Bool { (@nearest_to(spot.at) - spot.at).length() < spot.radius }
+
+pub fn Label.paint_pointer(self, brush: Brush) {
+  at = @points_to else return
+  brush.line([at, @nearest_to(at)], 0.06 * @height, @tint.css(0.8))
 }
 
 pub fn Label.paint(self, brush: Brush) {
