@@ -27,7 +27,7 @@ pub view Ending() {
         ></canvas>
       </Zoomable>
       <figcaption>
-        "The blue dashes are her path. Each stream is striped with its own taste."
+        "The blue dashes are her path, and the numbers her forks. Each stream is striped with its own taste."
         if play.place == :spent { " The cross is where she stopped." }
       </figcaption>
     </figure>

@@ -16,6 +16,7 @@ import ./sheet { Sheet, width_of }
 pub const seconds_to_draw = 7.0
 
 const trail_color = rgb(96, 205, 255)
+const numeral_color = rgb(200, 236, 255)
 const home_color = rgb(255, 226, 170)
 
 pub fn paint(
@@ -35,17 +36,16 @@ pub fn paint(
   brush.dashes(first_part(trail(paper, whole_river, legs), swum), 8.0, trail_color.css())
   names = all_names.filter(name => name.shown_from <= swum)
   for name in names { name.paint_pointer(brush) }
+  for name in names { name.paint(brush) }
   if swum == 1.0 {
     mark_home(brush, paper.place(trip.quest.home_stream().head))
     if stopped_short(trip) { mark_stop(brush, paper.place(trip.reach().head)) }
   }
-
-  for name in names { name.paint(brush) }
 }
 
 fn stopped_short(trip: Journey) -> Bool { trip.turns != trip.quest.way_home }
 
-// The names of the lands, and of the places that she reached. They take their places in this order.
+// The names of the lands, of home and of the places that she reached, and the numbers of her forks.
 // A wrong spring goes without if there's no room, since the list of her choices names it too.
 pub fn labels(paper: Sheet, lands: [Land], trip: Journey) -> List<Label> {
   (whole_river, legs, stream) = (trip.quest.river, logbook.legs(trip), trip.quest.home_stream())
@@ -55,9 +55,21 @@ pub fn labels(paper: Sheet, lands: [Land], trip: Journey) -> List<Label> {
   forks = forks_chosen_at(paper, whole_river, legs)
   marks = forks.map(fork => fork.spot) + [home, stop]
 
+  // Home's name is the last to show, but it has the first pick of places.
   var placed = country.labels(paper, lands)
-  homes = Label("{stream.name} (home)", home.at, paper.lettering, home_color).delayed(1.0)
-  placed.push(homes.beside(home, placed, marks, path) else panic("there's no room for home's name"))
+  home_name = Label("{stream.name} (home)", home.at, paper.lettering, home_color).delayed(1.0)
+  placed.push(home_name.anywhere(home, placed, marks, path))
+
+  water = path + whole_river.reaches().flat_map(reach => {
+    label.spots_along(paper.course(reach, 0.0), width_of(reach) / 2.0 + 4.0)
+  })
+
+  for fork in forks {
+    numeral = label.numeral(fork.number, paper.lettering, numeral_color).delayed(fork.reached)
+    nearby = numeral.beside(fork.spot, placed, marks, water, rings: 3)
+    placed.push(nearby else numeral.anywhere(fork.spot, placed, marks, []))
+  }
+
   if stopped_short(trip) {
     name = Label("{trip.reach().name} (spent)", stop.at, paper.lettering, trail_color).delayed(1.0)
     if name.beside(stop, placed, marks, path, rings: 12) is some(found) { placed.push(found) }
@@ -76,17 +88,18 @@ pub fn labels(paper: Sheet, lands: [Land], trip: Journey) -> List<Label> {
   placed
 }
 
-// `number` counts from the sea, as it does in the list of her choices.
-data Fork { number: Int, spot: Spot }
+// `number` counts from the sea, as it does in the list of her choices. `reached` is the fraction of
+// her legs that it took her to get there.
+data Fork { number: Int, spot: Spot, reached: F64 }
 
 fn forks_chosen_at(paper: Sheet, whole_river: Reach, legs: [Leg]) -> List<Fork> {
   proved require every leg in legs { stays_in(whole_river, leg.turns) }
 
   var forks = List<Fork>()
-  for leg in legs {
+  for i, leg in legs {
     spot = Spot { at: paper.place(whole_river.at(leg.turns).mouth), radius: 16.0 }
-    fork = Fork { number: leg.turns.size, spot }
-    if not leg.turns.is_empty() and not forks.has(fork) { forks.push(fork) }
+    if leg.turns.is_empty() or forks.any(fork => fork.spot == spot) { continue }
+    forks.push(Fork { number: leg.turns.size, spot, reached: F64(i) / F64(legs.size) })
   }
 
   forks

@@ -85,6 +85,12 @@ test "the map has every stream in its own taste, and a trail for each way that s
     expect map.shows_stream(reach)
     expect map.shows_trail(reach, :right) == (is_on_detour or is_homeward)
     expect map.shows_trail(reach, :left) == is_on_detour
+
+    // A number's dot is on each fork that she reached.
+    head = map.paper.place(reach.head) * map.zoom
+    pixel = tab.color_at(css(".chart"), head.x, head.y)
+    is_numbered = reach.source is :fork(_, _) and (is_on_detour or is_homeward)
+    expect ((pixel.r, pixel.g, pixel.b) == (200, 236, 255)) == is_numbered
   }
 }
 
@@ -154,7 +160,7 @@ test "the spring next to home can be read on great river 27" {
   trip =
     wander(world, way[..5].map(side => some(side)) + [some(way[5].other()), none, some(way[5])])
   names = labels(Sheet(world.quest.river, 16.0), world.lands, trip)
-  expect names.size == 8 and are_apart(names[6], names[7])
+  expect names.size == 14 and are_apart(names[6], names[13])
 }
 
 // Lettering is the same on any map that's wider than this.
@@ -246,6 +252,37 @@ test "home's name is off her trail and her forks, whether she gets there or not"
   expect is_home_named_in_the_clear(paper, world, after_trying(world, tries))
 }
 
+// Each number on the map, with the place that it points to.
+fn numerals(names: [Label]) -> List<(Int, Point)> {
+  names.filter_map(name => (try name.words.to_int(), try name.points_to))
+}
+
+test "great river 2024 has its forks numbered 1 to 6, and home's name clear of them" {
+  world = Watershed(2024, :great)
+  trip = wander(world, [:right, :right, :right, :left, :right, :right])
+  paper = sheet_for(world, each(351, 728))
+  expect numerals(labels(paper, world.lands, trip)).map(found => found.0) == [1, 2, 3, 4, 5, 6]
+  expect is_home_named_in_the_clear(paper, world, trip)
+}
+
+test "each fork where she chose is numbered once, as the list numbers it" (
+  number: RiverNumber,
+  level: Level,
+  tries: List<u8>,
+  shown_width: ShownWidth,
+) {
+  set_time_limit(2m)
+  world = Watershed(number, level)
+  (paper, trip) = (sheet_for(world, shown_width), after_trying(world, tries))
+  places = places_of_choices(paper, trip)
+  var listed = List<(Int, Point)>()
+  for i, choice in logbook.choices(trip) {
+    if not listed.has((choice.fork, places[i])) { listed.push((choice.fork, places[i])) }
+  }
+
+  expect numerals(labels(paper, world.lands, trip)) == listed
+}
+
 // The part of the window in which the letters of "The sea" are, going by their pixels.
 fn sea_letters(tab: BrowserTab) -> BoundingBox {
   map = tab.bounding_box(css(".chart"))
@@ -271,10 +308,10 @@ test "on a phone, the names grow, and the zoom buttons are off the sea's" {
     tab.resize(width, height)
     wait(1s)
 
-    // In letters of 14 pixels, it's about 39 wide. If they hadn't grown, it would be 24 at 390.
+    // It's about 39 wide in letters of 14 pixels, and 33 in 12. Ungrown, it would be 24 at 390.
     letters = sea_letters(tab)
     buttons = tab.bounding_boxes(css("figure button"))
-    expect letters.width > 36.0
+    expect letters.width > if width == 320 { 31.0 } else { 36.0 }
     expect buttons.size == 3 and not buttons.any(button => button.overlaps(letters))
     expect not tab.overflows_horizontally(css("html"))
   }

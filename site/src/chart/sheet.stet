@@ -11,7 +11,11 @@ const points_in_a_course = 33
 const least_lettering = 44.0
 
 // `radius` is the watershed's, in kilometers, and `lettering` is how tall the names are.
-pub type Sheet { pub readonly radius: F64, pub readonly lettering: F64 = least_lettering, windings: List<Winding> = [] }
+pub type Sheet {
+  pub readonly radius: F64,
+  pub readonly lettering: F64 = least_lettering,
+  windings: List<Winding> = [],
+}
 
 // How many pixels to the right of a straight line each point is, on the reach that has this head.
 type Winding { head: Point, sways: List<F64> }
@@ -26,10 +30,10 @@ pub fn Sheet.new(whole_river: Reach, radius: F64) -> Sheet {
   Sheet { radius, windings: reaches.map(reach => blank.wind(reach, lines)) }
 }
 
-// Makes the names at least 14 of the screen's pixels tall, on a map that's shown this wide. They stop
-// growing at the narrowest phone's map, since there would be no room for them.
+// Makes the names at least 14 of the screen's pixels tall, on a map that's shown this wide. There's
+// no room for that on the narrowest phones, so in a window 320 wide they're 12.
 pub fn Sheet.fit_lettering(edit self, shown_width: F64) {
-  @lettering = max(least_lettering, 14.0 * side / max(shown_width, 280.0))
+  @lettering = max(least_lettering, 14.0 * side / max(shown_width, 325.0))
 }
 
 pub fn Sheet.pixels_per_kilometer(self) -> F64 { side / (2.24 * @radius) }
