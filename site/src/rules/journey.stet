@@ -94,6 +94,7 @@ pub fn Journey.ascend(edit self, side: Side, sky: Weather) -> Bool {
   claim if result { has_one_more_move(self, old self, sky) }
   claim if result { @strength == old @strength - strength.cost(@reach(), sky) }
 
+  proof river.one_more_turn(@quest.river, @turns, side)
   branch = @quest.river.follow(@turns + [side]) else return false
   if @refusal(:swim_up(side), sky) is not none { return false }
   cost = strength.cost(branch, sky)

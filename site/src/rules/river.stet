@@ -23,9 +23,20 @@ pub data Reach { source: Source, name: Text = "", mouth: Point = Point {}, head:
 
 // The flow below a fork is exactly the sum of the flows above it.
 pub spec fn flow_of(reach: Reach, sky: Weather) -> Int {
+  claim result > 0
+
   match reach.source {
     :spring(spring) => weather.flow_in(sky, spring.dry_flow, spring.taste)
     :fork(left, right) => flow_of(left, sky) + flow_of(right, sky)
+  }
+}
+
+pub proof fn rain_never_lowers_a_flow(reach: Reach, sky: Weather) {
+  claim flow_of(reach, sky) >= flow_of(reach, :dry)
+
+  if reach.source is :fork(left, right) {
+    rain_never_lowers_a_flow(left, sky)
+    rain_never_lowers_a_flow(right, sky)
   }
 }
 

@@ -18,6 +18,7 @@ pub fn cost(branch: Reach, sky: Weather) -> Int {
   claim result >= 10
   claim if sky == :dry { result == 10 }
 
+  proof river.rain_never_lowers_a_flow(branch, sky)
   (least_cost * branch.water(sky).flow).ceil_div(branch.water(:dry).flow)
 }
 
@@ -40,6 +41,7 @@ pub fn at_start(quest: Quest) -> Int {
 
   var total = least_cost
   for i in 0..quest.way_home.size {
+    proof river.first_turns_stay_in(quest.river, quest.way_home, i + 1)
     total += highest_cost(quest.river.at(quest.way_home[..i + 1]))
   }
 
