@@ -1,7 +1,7 @@
 // One run up one river. This ties her journey to her body, and to the clock.
 import ./channel { Channel }
 import ./eggs { Clutch }
-import ./homing { Quest }
+import ./homing { Quest, is_more_like }
 import ./journey { Effort, Journey, Refusal, has_one_more_move, is_beyond_her, is_just_below }
 import ./river { Reach, Side, spring_after, stays_in }
 import ./strength { least_cost }
@@ -49,6 +49,39 @@ pub proof fn wrong_springs_taste_wrong(game: Game) {
   }
 
   river.two_ways_two_springs(quest.river, game.journey.turns, quest.way_home, quest.home.taste)
+}
+
+// A salmon who has taken no hints, and always swum up the current that's more like home, isn't
+// spent, and isn't refused the next such current in any weather.
+pub proof fn taste_is_enough(game: Game, side: Side, sky: Weather) {
+  spec trip = game.journey
+  spec quest = trip.quest
+  spec count = trip.moves.size
+
+  require trip.hints() == 0 and journey.has_followed_taste(trip, count)
+
+  claim game.place != :spent
+  claim if is_more_like(quest.river, trip.turns, side, sky, quest.home.taste) {
+    not is_beyond_her(trip, :swim_up(side), sky)
+  }
+
+  journey.taste_keeps_to_allowance(trip, count)
+  homing.more_like_is_homeward(
+    quest.river, quest.way_home, quest.home, quest.margin, count, side, sky,
+  )
+  strength.allowance_grows(quest, count, quest.way_home.size)
+  if count < quest.way_home.size {
+    strength.allowance_grows(quest, count + 1, quest.way_home.size)
+  }
+}
+
+// In any pool, unless she's home or spent, she can drop back, or swim up once the sky clears.
+pub proof fn she_is_never_stranded(game: Game, side: Side) {
+  claim match game.place {
+    :at_fork => not is_beyond_her(game.journey, :swim_up(side), :dry)
+    :at_wrong_spring => game.can_drop_back()
+    :at_sea | :under_way | :at_home | :spent => true
+  }
 }
 
 pub fn Game.new(quest: Quest, river_number: Int) -> Game {
@@ -170,7 +203,13 @@ pub fn Game.advance(edit self, seconds: F64) {
   claim @journey.strength == old @journey.strength
   claim identical(@journey.quest, old @journey.quest) and @journey.moves == old @journey.moves
   claim if old @place != :under_way { @place == old @place }
-  claim if old @place is :at_home | :spent { identical(@seconds, old @seconds) }
+
+  // The clock runs, and so the weather changes, until she's home or spent.
+  claim if old @place is :at_sea | :at_home | :spent {
+    identical(@seconds, old @seconds)
+  } else {
+    identical(@seconds, old @seconds + seconds)
+  }
 
   // As soon as she's in a pool, she learns whether it's home.
   claim if old @place == :under_way and @salmon.is_in_pool() {

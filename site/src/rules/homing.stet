@@ -1,5 +1,5 @@
 // Which streams may be home. A Quest can only be made here, so no game has an unfair one.
-import ./river { Reach, Side, Spring, flow_of, shown_of, spring_after }
+import ./river { Reach, Side, Spring, branch_of, flow_of, reach_after, shown_of, spring_after }
 import ./taste { Taste, likeness }
 import ./weather { Weather, flow_in }
 
@@ -160,6 +160,42 @@ proof fn follows_the_trace(
       follows_the_trace(left, turns[1..], home, margin, later)
     } else {
       follows_the_trace(right, turns[1..], home, margin, later)
+    }
+  }
+}
+
+// At the fork that these turns lead to, the current on this side is the more like her memory.
+pub spec fn is_more_like(
+  reach: Reach,
+  turns: [Side],
+  side: Side,
+  sky: Weather,
+  memory: Taste,
+) -> Bool {
+  below = reach_after(reach, turns) else return false
+  one = branch_of(below, side) else return false
+  other = branch_of(below, side.other()) else return false
+  resemblance(one, sky, memory) > resemblance(other, sky, memory)
+}
+
+// After `count` turns of the way home, that current is the next turn.
+pub proof fn more_like_is_homeward(
+  reach: Reach,
+  turns: [Side],
+  home: Spring,
+  margin: Margin,
+  count: Int,
+  side: Side,
+  sky: Weather,
+) {
+  require is_traceable(reach, turns, home, margin) and 0 <= count <= turns.size
+  claim is_more_like(reach, turns[..count], side, sky, home.taste) == (turns.get(count) == side)
+
+  if reach.source is :fork(left, right) and count > 0 {
+    if turns[0] == :left {
+      more_like_is_homeward(left, turns[1..], home, margin, count - 1, side, sky)
+    } else {
+      more_like_is_homeward(right, turns[1..], home, margin, count - 1, side, sky)
     }
   }
 }

@@ -1,5 +1,5 @@
 // Where she has been and what she has learned, a fork at a time.
-import ./homing { Quest }
+import ./homing { Quest, is_more_like }
 import ./river { Reach, Side, reach_after, spring_after, stays_in }
 import ./strength { allowance, cost_of, least_cost }
 import ./weather { Weather }
@@ -155,6 +155,48 @@ pub fn Journey.ask_instinct(edit self, sky: Weather) {
 
 pub fn Journey.has_asked_here(self) -> Bool { @advised.has(@turns) }
 pub fn Journey.hints(self) -> Int { @advised.size }
+
+// Each of her first `count` moves was up the current that was then the more like home.
+pub spec fn has_followed_taste(trip: Journey, count: Int) -> Bool {
+  every i, move in trip.moves {
+    if i < count {
+      side = move.turns.last() else :left
+      move.is_upstream
+        and is_more_like(
+          trip.quest.river,
+          turns_after(trip.moves, i),
+          side,
+          move.sky,
+          trip.quest.home.taste,
+        )
+    }
+  }
+}
+
+// Those moves kept to the way home, and cost no more than was allowed for them.
+pub proof fn taste_keeps_to_allowance(trip: Journey, count: Int) {
+  spec quest = trip.quest
+
+  require 0 <= count <= trip.moves.size and has_followed_taste(trip, count)
+
+  claim count <= quest.way_home.size and turns_after(trip.moves, count) == quest.way_home[..count]
+  claim trip.moves[..count].sum(move => move.cost) <= allowance(quest, count)
+
+  if count > 0 {
+    taste_keeps_to_allowance(trip, count - 1)
+    move = trip.moves[count - 1]
+    side = move.turns[count - 1]
+    homing.more_like_is_homeward(
+      quest.river,
+      quest.way_home,
+      quest.home,
+      quest.margin,
+      count - 1,
+      side,
+      move.sky,
+    )
+  }
+}
 
 // What she should do next to get home from the end of these turns.
 pub fn advise(turns: [Side], way_home: [Side]) -> Advice {

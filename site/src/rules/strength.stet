@@ -2,7 +2,7 @@
 // out, so that a slip in a constant can't change them too.
 import ./homing { Quest }
 import ./river { Reach, Side, flow_of, reach_after, stays_in }
-import ./weather { Weather }
+import ./weather { Rain, Weather }
 
 // What any branch costs under clear skies. With less than this, she can go no further.
 pub const least_cost = 10
@@ -22,9 +22,24 @@ pub fn cost(branch: Reach, sky: Weather) -> Int {
   (least_cost * branch.water(sky).flow).ceil_div(branch.water(:dry).flow)
 }
 
-pub fn highest_cost(branch: Reach) -> Int {
+spec fn highest_cost_of(branch: Reach) -> Int {
   claim every sky: Weather { cost_of(branch, sky) <= result }
   claim any sky: Weather { cost_of(branch, sky) == result }
+
+  light = max(highest_cost_in(branch, :drizzle), highest_cost_in(branch, :showers))
+  heavy = max(highest_cost_in(branch, :steady), highest_cost_in(branch, :downpour))
+  max(cost_of(branch, :dry), max(light, heavy))
+}
+
+spec fn highest_cost_in(branch: Reach, rain: Rain) -> Int {
+  max(
+    max(cost_of(branch, :rain(rain, :peat)), cost_of(branch, :rain(rain, :chalk))),
+    max(cost_of(branch, :rain(rain, :iron)), cost_of(branch, :rain(rain, :pine))),
+  )
+}
+
+fn highest_cost(branch: Reach) -> Int {
+  claim result == highest_cost_of(branch) and result >= 10
 
   weather.all_kinds().map(sky => cost(branch, sky)).max() else panic("there's no weather")
 }
@@ -33,7 +48,17 @@ pub fn highest_cost(branch: Reach) -> Int {
 pub spec fn allowance(quest: Quest, count: Int) -> Int {
   if not (0 < count <= quest.way_home.size) { return 0 }
   branch = reach_after(quest.river, quest.way_home[..count]) else return 0
-  allowance(quest, count - 1) + highest_cost(branch)
+  allowance(quest, count - 1) + highest_cost_of(branch)
+}
+
+pub proof fn allowance_grows(quest: Quest, fewer: Int, more: Int) {
+  require 0 <= fewer <= more <= quest.way_home.size
+  claim allowance(quest, fewer) <= allowance(quest, more)
+
+  if fewer < more {
+    river.first_turns_stay_in(quest.river, quest.way_home, more)
+    allowance_grows(quest, fewer, more - 1)
+  }
 }
 
 pub fn at_start(quest: Quest) -> Int {

@@ -50,6 +50,9 @@ const seconds_between_storms = 60
 
 // The weather this far into a journey. Each minute brings a storm, over the next kind of land.
 pub fn forecast(river_number: Int, seconds: Int) -> Weather {
+  // The sky always clears, which a weak salmon depends on.
+  claim if seconds.floor_mod(60) < 28 { result == :dry }
+
   rain = storm(seconds.floor_mod(seconds_between_storms)) else return :dry
   land = (river_number + seconds / seconds_between_storms).floor_mod(Flavor.all.size)
   :rain(rain, Flavor.all[land])
