@@ -180,16 +180,7 @@ test "whichever springs she tries, home is named, and no name covers another" (
 ) {
   set_time_limit(2m)
   world = Watershed(number, level)
-  ways = world.quest.river.ways_to_springs().filter(way => way != world.quest.way_home)
-  var moves = List<Side?>()
-  for nth in tries {
-    way = ways[Int(nth) % ways.size]
-    for side in way { moves.push(side) }
-    for _ in way { moves.push(none) }
-  }
-
-  for side in world.quest.way_home { moves.push(side) }
-  names = labels(sheet_for(world, shown_width), world.lands, wander(world, moves))
+  names = labels(sheet_for(world, shown_width), world.lands, after_trying(world, tries))
   expect names.any(name => name.words == "{world.quest.home_stream().name} (home)")
   for i, name in names { expect names[..i].all(other => are_apart(name, other)) }
 }
