@@ -79,13 +79,25 @@ These are **proved**, for any river whose numbers don't overflow. One that did w
   reach that's past a spring.
 - Her moves form one unbroken walk from the sea, a fork at a time. The legs that her trail and her
   distance are worked out from follow that walk.
-- At a fork she can take either branch. She can drop back from any wrong spring, and from any fork
-  but the first. Time makes no choices for her.
-- Once she's in a pool, she's told that she is home if it's the home spring, and nowhere else.
+- At a fork she can take either branch, or a hint, unless the rules above refuse it. A refusal changes
+  nothing. Unless she's spent, she can drop back from any wrong spring, and from any fork but the
+  first. Time makes no choices for her, and takes no strength.
+- Costs, and the strength that she starts with, are as above. Her strength is never below 0, and is
+  exactly what she started with, less 8 for each hint and each branch's cost as she set off. That the
+  page shows those same costs is only tested.
+- A salmon who takes no hints, and always swims up the current with more likeness, is never refused
+  and never spent, whatever the weather at each fork.
+- She's never stranded. Unless she's spent, neither branch of a fork is refused under clear skies. The
+  clock runs until she's home or spent, and the first 28 seconds of each minute are clear.
+- Once she's in a pool, she's told that she is home if it's the home spring, and nowhere else. In any
+  other she's spent just if she has less than 10, and then she can't swim up, drop back or get a hint.
+- She lays eggs only at home, and as many as the sum above gives.
+- A river's best is replaced just by a first or a higher number, and no other river's is touched.
+  Saving it in the browser is only tested.
 - The advice for a place names the next turn toward home, or else the number of forks back to the
   first wrong one. Putting it into words is only tested.
-- The ending's list has each choice that she made, in order, with the right stream and verdict, and
-  both likenesses in the weather of that moment.
+- The ending's list has each choice that she made, in order, with the right stream, verdict and cost,
+  and both likenesses in the weather of that moment.
 
 The proofs stop at the search for a river, at how her body moves, and at what the views and canvases
 draw. They share `Taste.percent`, the table of how much rain swells a stream, the forecast and the
@@ -100,30 +112,41 @@ test of whether she's in a pool with the code. So these are **only tested**.
 - The page shows those flows, percents and bars. The tests compare them with figures worked out by
   hand at one fork, and with a plain model at each stop of a detour on a small river and of a whole
   game on a great one, dry and in rain. After each event, the page's river is the one that she swims.
+- The page shows her strength and each cost, and says why a key or a button is refused. A fork that
+  has given a hint gives it again for nothing. Any series of orders leaves her the strength that a
+  plain model says.
+- A best outlasts a reload and another tab's save, and the game plays with a record that's damaged or
+  can't be written.
+- She looks more worn as she weakens, and sinks and can't be steered when she's spent. Her eggs lie in
+  the gravel at home. Only a few pixels of those pictures are checked.
 - The ribbons in the water are given each current's share of the flow, dry and in rain, and roughly
   its taste. Their pixels are checked at one fork, and only for which colors prevail on each side.
 - She moves without jumps and always reaches the pool that her turns lead to, and the keys, the
   pointer, touch and pausing work.
 - The panels fit, and leave the middle of the pool in sight, in 16 windows from 320 by 568 up. In a
   smaller one they may overlap, and can be scrolled.
-- The ending's totals, and the words of its list, match the journey.
+- Both endings' totals and sums, and the words of their lists, match the journey.
 - The map has every stream, striped with its own taste. That's read from the pixels of one small river
   and one great one, for stripes at least 2 pixels wide. On the small one, her trail goes up and down
   just the streams that she did.
 - Streams stay on the map and never cross, and only those that share a fork touch. Her trail stays
   beside the streams that she swam, though where two run close, it's beside both.
-- The map names home, and no spring's name covers another, or a land's. A wrong spring's is left off
-  if there's no room.
+- The map names home, marks where she stopped, and numbers each fork where she chose. No name or number
+  covers another. A wrong spring's name, or her stop's, is left off if there's no room near it.
+- Home's name is off her trail and those forks. If that takes it far from home, a line joins them.
+- The map's names are at least 14 pixels tall, falling to 12 in a window 320 wide, and on a small map
+  the zoom buttons go under it. That's measured on "The sea", in four windows.
 
 Overflow, and any index that the compiler can't prove safe, are **checked at run time**.
 
 ## The code
 
-It's all in site/src. rules/ has the water, the river, the choice of home and the game, with no vars
-or views: start at water.stet, river.stet and homing.stet. scene/ paints the underwater view, and
-chart/ the map. play.stet holds the game's state, controls.stet reads the input, and most of the rest
-are views.
+It's all in site/src. rules/ has the water, the river, the choice of home, her strength and the game,
+with no vars or views: start at water.stet, river.stet, homing.stet and strength.stet. scene/ paints
+the underwater view, and chart/ the map. play.stet holds the game's state and the bests, controls.stet
+reads the input, and most of the rest are views.
 
 It uses Stet's look, icons, dialog, shortcuts and extra/zoomable. It leaves out extra/data_table,
 since her choices are a story that's read in order, and toasts, since each prompt has to stay until
-it's acted on. The held arrow keys bypass shortcuts, which doesn't hear a key being let go.
+it's acted on, and a refusal takes the prompt's place so as to cover no panel. The held arrow keys
+bypass shortcuts, which doesn't hear a key being let go.
