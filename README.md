@@ -25,12 +25,23 @@ one has been tried only in Chromium.
 Each sample's bars lie over outlines of what she remembers. Its *likeness* is how much of those
 outlines it fills, from 0 to 100. A small river shows that number, and on the others you judge it.
 
-There's a storm each minute, over one kind of land. It swells the streams that drain that land, and
-the samples that she has already taken change with the water. At a wrong spring she's told how many
-forks back she went wrong. The map and the last screen's share of the water are for dry weather.
+There's a storm each minute, over one kind of land. It swells the streams that drain that land, and so
+changes the taste of the water below them. At a wrong spring she's told how many forks back she went
+wrong. The map and the last screen's share of the water are for dry weather.
 
 There are 9,999 rivers of each of three sizes. The address names the river, so a friend can swim the
 same one. Only the bests are saved, and a reload starts again at sea.
+
+## Samples
+
+- **A sample is the water as she last tasted it:** its bars, its percents and its likeness. Tasting
+  takes 0.9 seconds in the current, every time, and no strength.
+- **It follows the weather** for as long as she then stays in that current, and stops when she leaves.
+- **Its card names its weather** and offers Taste, whenever that isn't the present weather. Weather is
+  the same if it's the same rain on the same land, so the note goes when that weather comes round again.
+- **Samples last** when she drops back to a fork. Starting over clears them.
+- **All else follows the weather:** flows, costs, the ribbons and the mingled water. The ending's list
+  gives both likenesses in the weather in which she chose, whatever her samples showed.
 
 ## Strength and eggs
 
@@ -43,6 +54,7 @@ same one. Only the bests are saved, and a reload starts again at sea.
   steered, and the ending follows. Reaching home with 0 is a win.
 - **Eggs.** At home she lays 3,000, plus 50 for each point of strength left, less 10 for each second of
   the ending's Time, and never fewer than 500.
+- **Time** is shown beside her strength, as the ending writes it. It stands still while the help is open.
 - **Best.** The browser keeps the most eggs for each river number and size, from the moment that she's
   home. A spent salmon's ending gives the best as a bare number, since it has no word of eggs. If the
   record can't be read or written, the game still plays.
