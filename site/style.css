@@ -60,10 +60,17 @@ button:not(.primary):enabled:hover { background: #ffffff29 }
   text-align: center;
   text-wrap: balance;
 }
+
+/* A card's header takes up any slack, so its bars stay put as the lines above them come and go. */
+.current { display: flex; flex-direction: column }
+.current > header { margin-bottom: auto }
+.current > footer { flex-wrap: nowrap }
+.current button { flex: none }
 .current.left { grid-area: left }
 .current.right { grid-area: right }
 .current.here { border-color: #ffb59e; box-shadow: 0 0 1.5rem #ff8f7040 }
-.likeness { font-weight: 600 }
+.likeness { font-weight: 600; line-height: 1 }
+.tasted { color: #ffe2aa; font-size: 0.87em; line-height: 1.1 }
 .mingled { grid-area: mingled; place-self: end center; width: min(100%, 23rem) }
 .mingled button { flex: 1; padding-inline: 0.5rem }
 button:has(.cost) { padding-block: 0 }
@@ -100,12 +107,46 @@ dialog.help .row { position: sticky; bottom: 0; padding-block: 0.8rem 1.2rem; ba
 @media (max-width: 40rem), (max-height: 34rem), (max-width: 62rem) and (max-height: 56rem) {
   .swimming { gap: 0.4rem; padding: 0.5rem; font-size: 0.8rem }
   .swimming .panel { gap: 0.35rem; padding: 0.45rem 0.55rem }
-  .swimming h2 { font-size: 1.15em }
+  .swimming h2 { font-size: 1.15em; line-height: 1.1 }
   .swimming button { padding-inline: 0.5rem; font-size: inherit }
   .current button svg, .sky small { display: none }
-  .current > footer { flex-wrap: nowrap }
-  .likeness { font-size: 0.9em; line-height: 1.1 }
+  .swimming header { line-height: 1.1 }
+  .current .badge { padding: 0 0.3em; font-size: 0.87em; line-height: 1.3 }
+  .likeness { font-size: 0.9em }
   .prompt { padding: 0.3rem 0.8rem; font-size: 1.2em }
+}
+
+/* A narrow card has no room for icons. A narrower one has its likeness over its bars. */
+@media (max-width: 44rem) { .current button svg { display: none } }
+
+@media (max-width: 28rem), (min-width: 35rem) and (max-width: 44rem) and (max-height: 40rem) {
+  .swimming .current {
+    display: grid;
+    grid-template:
+      "header header" 1fr
+      "tasted tasted"
+      "likeness likeness"
+      "bars bars"
+      "taste swim" / auto auto;
+    gap: 0.15em 0;
+  }
+  .current > header { grid-area: header }
+  .tasted { grid-area: tasted }
+  .likeness { grid-area: likeness }
+  .current > .comparison { grid-area: bars; margin-block: 0.1em 0.2em }
+  .current > footer { display: contents }
+  .current button { grid-area: taste; justify-self: start; padding-inline: 0.35rem }
+  .current button.end { grid-area: swim }
+}
+
+/* On a short phone, the bottom panel's buttons go beside its words, to leave her in sight. */
+@media (width < 35rem) and (max-height: 40rem) {
+  .mingled:not(.aside) { grid-template-columns: 1fr auto }
+  .mingled > footer { grid-area: 1 / 2 / 3; flex-wrap: nowrap }
+  .mingled button { flex: none }
+  .mingled button svg { display: none }
+  .mingled .flow-rate { margin: 0 }
+  .mingled h2 { flex: 1 0 auto }
 }
 
 /* A low window has no room for that, so its panels go in two rows. */

@@ -1,7 +1,7 @@
-import test_tabs { BoundingBox, BrowserTab, css, open_tab, wait }
+import test_tabs { BoundingBox, BrowserTab, becomes_true, css, open_tab, wait }
 import ./color { rgb }
 import ./scene/camera { Camera }
-import ./steps { at_first_fork, prompt, swim, with_17_in_a_downpour }
+import ./steps { at_first_fork, prompt, swim, taste, wait_for, with_17_in_a_downpour }
 
 with test_tabs
 
@@ -65,14 +65,25 @@ test "on a narrow phone, the weather doesn't cover her memory" {
   expect not tab.bounding_box(css(".sky")).overlaps(tab.bounding_box(css(".memory")))
 }
 
-// Whether everything is on the screen, and no panel covers another or the middle of her body.
+fn has_overlap(parts: [BoundingBox]) -> Bool {
+  for i, part in parts {
+    if parts[..i].any(other => other.overlaps(part)) { return true }
+  }
+
+  false
+}
+
+// Whether everything is on the screen, no panel covers another or the middle of her body, and each
+// card has room for what's on it.
 fn fits(tab: BrowserTab, width: F64, height: F64) -> Bool {
   eye = Camera { x: 0.0, z: 0.0, width, height, haze: rgb(0, 0, 0), time: 0.0 }
   her = eye.see(0.0, 1.35, camera.behind_her)
   parts = tab.bounding_boxes(css(".panel, .prompt"))
     + [BoundingBox { x: her.x - 20.0, y: her.y - 5.0, width: 40.0, height: 10.0 }]
-  for i, part in parts {
-    if parts[..i].any(other => other.overlaps(part)) { return false }
+  if has_overlap(parts) { return false }
+  if has_overlap(tab.bounding_boxes(css(".current :is(header, p, ul, button)"))) { return false }
+  if tab.overflows_horizontally(css(".left")) or tab.overflows_horizontally(css(".right")) {
+    return false
   }
 
   tab.bounding_boxes(css(".panel, button")).all(box => {
@@ -84,6 +95,7 @@ fn fits(tab: BrowserTab, width: F64, height: F64) -> Bool {
 const tightest_windows = [
   (320, 568), (360, 568), (559, 568), (320, 641), (385, 641), (640, 641), (568, 320), (560, 640),
   (641, 545), (992, 545), (992, 641), (992, 896), (641, 897), (992, 897), (993, 320), (993, 545),
+  (448, 568), (449, 568), (448, 673), (992, 673), (704, 320), (705, 320), (705, 897),
 ]
 
 fn misfits(tab: BrowserTab) -> List<(Int, Int)> {
@@ -111,6 +123,23 @@ test "the panels fit those windows with the reason for a refusal too" {
   tab = with_17_in_a_downpour()
   tab.click("Swim up left")
   expect misfits(tab) == [] and prompt(tab).starts_with("The Tarn Water costs 19")
+}
+
+test "the panels fit those windows with samples from other weather too" {
+  set_time_limit(8m)
+  tab = at_first_fork(level: each("small", "great"))
+  tab.resize(390, 700)
+  swim(tab, ["Swim up left", "Drop back", "Swim up right", "Drop back"])
+  wait_for(tab, "A downpour on the chalk downs")
+  taste(tab, "left")
+  taste(tab, "right")
+
+  // The next storm's name is as long as any, and so is the word on her button.
+  wait_for(tab, "A downpour on the iron hills")
+  tab.click("Taste left")
+  expect becomes_true(3s, () => tab.is_visible("Tasting…"))
+  expect misfits(tab) == [] and tab.is_visible("Tasted in a downpour on the chalk downs")
+  expect tab.is_visible("Tasting…")
 }
 
 test "in a window that's too small for the panels, they scroll" {

@@ -30,9 +30,9 @@ b { color: var(--foreground); font-weight: 500; font-variant-numeric: tabular-nu
 
 @media (max-width: 24rem) { .drop { width: 4em } }
 
-@media (max-width: 35rem) and (max-height: 40rem) {
-  .comparison { gap: 0.15rem; line-height: 1.1 }
-  .track { height: 0.9rem }
+@media (max-width: 62rem) and (max-height: 42rem), (max-height: 34rem) {
+  .comparison { gap: 0.1rem; line-height: 1 }
+  .track { height: 0.85rem }
 }
 
 @media (prefers-reduced-motion: reduce) { .drop svg { animation: none } }

@@ -1,6 +1,7 @@
 // What she knows of the two currents at a fork.
 import icons { Icon }
 import ./blends { Comparison }
+import ./narration
 import ./play
 import ./rules/channel
 import ./rules/river { Reach, Side }
@@ -9,8 +10,8 @@ import ./rules/taste { likeness }
 import ./vigor { Priced }
 
 pub view CurrentCard(side: Side, branch: Reach) {
-  live water = branch.water(play.sky)
-  live is_tasted = play.journey.has_tasted(side)
+  live sample = play.journey.sample(side, play.sky)
+  live other_sky = @sample?.other_sky
   live memory = play.world.quest.home.taste
 
   <section
@@ -21,11 +22,16 @@ pub view CurrentCard(side: Side, branch: Reach) {
     <header>
       <h2>{branch.name}</h2>
       if play.journey.has_tried(side) { <span class="badge">"Tried"</span> }
-      <span class="flow-rate">"{@water.flow.with_commas()} L/s"</span>
+      <span class="flow-rate">"{branch.water(play.sky).flow.with_commas()} L/s"</span>
     </header>
-    <Comparison sample={if @is_tasted { @water.taste() } else { none }} memory={@memory}/>
+    if @other_sky is some(sky) { <p class="tasted">{narration.tasted_in(sky)}</p> }
+    <Comparison sample={@sample?.taste} memory={@memory}/>
     <footer>
-      if not @is_tasted {
+      if play.world.level == :small and @sample is some(sample) {
+        // On the larger rivers, judging this is the game.
+        <p class="likeness">"{likeness(sample.taste, @memory)}% like home"</p>
+      }
+      if @sample is none or @other_sky is not none {
         <button
           aria-label="Taste {side.name}"
           on.click={play.steer(:toward(0.45 * channel.sign(side)))}
@@ -33,9 +39,6 @@ pub view CurrentCard(side: Side, branch: Reach) {
           <Icon name={icons.droplet}/>
           if play.current == side { "Tasting…" } else { "Taste" }
         </button>
-      } else if play.world.level == :small {
-        // On the larger rivers, judging this is the game.
-        <p class="likeness">"{likeness(@water.taste(), @memory)}% like home"</p>
       }
       <button
         class="end"

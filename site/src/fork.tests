@@ -50,7 +50,7 @@ test "she can drop back from a wrong spring, and the fork remembers it" {
   expect tab.has_text(css(".right"), "Tried") and not tab.has_text(css(".left"), "Tried")
 }
 
-test "rain changes the flows, and a sample that she took before it" {
+test "rain changes the flows, and the sample of the current that she stays in" {
   set_time_limit(2m)
   tab = at_first_fork()
   tab.click("Taste left")

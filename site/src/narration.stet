@@ -53,6 +53,13 @@ pub fn reason(refusal: Refusal, left: Int) -> Text {
   }
 }
 
+pub fn tasted_in(sky: Weather) -> Text {
+  "Tasted {if sky == :dry { "under" } else { "in" }} {sky.label().lower_ascii()}"
+}
+
+expect tasted_in(:dry) == "Tasted under clear skies"
+expect tasted_in(:rain(:showers, :chalk)) == "Tasted in showers on the chalk downs"
+
 // A reach's flow, with the sum that it comes from.
 pub fn flow(reach: Reach, sky: Weather) -> Text {
   total = "{reach.water(sky).flow.with_commas()} L/s"

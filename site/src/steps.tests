@@ -35,6 +35,12 @@ pub fn swim(tab: BrowserTab, buttons: [Str]) {
   }
 }
 
+// She stays in the current afterward.
+pub fn taste(tab: BrowserTab, side: Str) {
+  tab.click("Taste {side}")
+  wait(3s)
+}
+
 pub fn prompt(tab: BrowserTab) -> Text { tab.texts(css(".prompt")).join("") }
 
 pub fn wait_for(tab: BrowserTab, sky: Str) { expect becomes_true(5m, () => tab.is_visible(sky)) }

@@ -25,10 +25,17 @@ fn widths(tab: BrowserTab, rows: Str, bar: Str = "") -> List<Int> {
   })
 }
 
-fn sky_shown(tab: BrowserTab) -> Weather {
+fn sky_in(words: Str) -> Weather {
   storms = Rain.all.flat_map(rain => Flavor.all.map(land => Weather.rain(rain, land)))
-  label = tab.texts(css(".sky p")).join("")
-  (storms + [Weather.dry]).first_where(sky => sky.label() == label) else panic("what's {label}?")
+  (storms + [Weather.dry]).first_where(
+    sky => words.lower_ascii().ends_with(sky.label().lower_ascii())
+  ) else panic("what's {words}?")
+}
+
+fn sky_shown(tab: BrowserTab) -> Weather { sky_in(tab.texts(css(".sky p")).join("")) }
+
+fn sky_on_card(tab: BrowserTab, side: Side) -> Weather? {
+  sky_in(try tab.texts(css(".{side.name} .tasted")).first())
 }
 
 // How much of home's outlines a current's bars fill, from nothing but what the player can see.
@@ -51,7 +58,9 @@ fn check_current(tab: BrowserTab, side: Side, branch: Reach, poured: Bucket) {
   expect tab.texts(css("{card} h2")) == [branch.name]
   expect tab.texts(css("{card} .flow-rate")) == ["{poured.flow.with_commas()} L/s"]
   expect tab.texts(css("{card} .cost")) == ["costs {bucket.cost(branch, sky_shown(tab))}"]
-  expect poured.tastes_of(sample)
+  named = sky_on_card(tab, side)
+  expect named != sky_shown(tab) and tab.is_visible("Taste {side.name}") == (named is not none)
+  expect Bucket(branch, named else sky_shown(tab)).tastes_of(sample)
   expect widths(tab, "{card} li", bar: ".sampled") == sample
   expect widths(tab, "{card} li", bar: ".remembered") == memory
   expect widths(tab, "{card} li", bar: ".shared")
@@ -92,7 +101,7 @@ test "the panels add up at each fork and spring of a detour, as storms come and 
   ]
 
   tab = at_first_fork()
-  var seen = Set<(Bool, Bool)>()
+  var seen = Set<(Bool, Bool)>(), old_samples = 0
   for (button, turns) in stops {
     swim(tab, [button])
     taste_both_currents(tab)
@@ -103,10 +112,11 @@ test "the panels add up at each fork and spring of a detour, as storms come and 
     }
 
     seen.add((is_fork, sky_shown(tab) == :dry))
+    old_samples += tab.count(css(".tasted"))
   }
 
   // She has been at forks and at springs, both when it was dry and in rain.
-  expect seen.size == 4
+  expect seen.size == 4 and old_samples > 0
 }
 
 test "on a great river, a player who reads nothing but the panels gets home" {
@@ -116,6 +126,10 @@ test "on a great river, a player who reads nothing but the panels gets home" {
   var turns = List<Side>()
   for _ in 0..6 {
     taste_both_currents(tab)
+    check_panels(tab, quest.river.at(turns))
+
+    // The lead is promised only between samples from the same weather.
+    while tab.count(css(".tasted")) > 0 { taste_both_currents(tab) }
     check_panels(tab, quest.river.at(turns))
     lead = filled(tab, :left) - filled(tab, :right)
     expect lead.abs() >= 3 and tab.count(css(".likeness")) == 0

@@ -226,8 +226,8 @@ pub fn Game.advance(edit self, seconds: F64) {
   if @place == :under_way and @salmon.is_in_pool() { @place = @place_reached() }
   side = @salmon.current() else return
   @seconds_in_current = if was_in == side { @seconds_in_current + seconds } else { 0.0 }
-  if @seconds_in_current >= seconds_to_taste and not @journey.has_tasted(side) {
-    @journey.taste(side)
+  if @seconds_in_current >= seconds_to_taste and @journey.tasted_in(side) != @sky() {
+    @journey.taste(side, @sky())
   }
 }
 

@@ -1,7 +1,8 @@
 import ./bucket
+import ./journey { Sample }
 import ./logbook
 import ./samples { promised_lead, small_quest }
-import ./taste { likeness }
+import ./taste { Flavor, Taste, likeness }
 import ./watershed { Level, RiverNumber, Watershed }
 
 fn pass(edit game: Game, tenths: Int) {
@@ -65,6 +66,16 @@ test "she can leave a wrong spring, but stays at home, where the clock stops" {
 
 type Order = up(Side) | back | hold(Side) | point(i8) | let_go
 
+fn obey(edit game: Game, order: Order) {
+  match order {
+    :up(side) => game.ascend(side)
+    :back => game.drop_back()
+    :hold(side) => game.steer(:held(side))
+    :point(across) => game.steer(:toward(F64(across) / 128.0))
+    :let_go => game.steer(:free)
+  }
+}
+
 test "however she's steered, she moves without jumps and reaches a pool" (
   number: RiverNumber,
   level: Level,
@@ -73,14 +84,7 @@ test "however she's steered, she moves without jumps and reaches a pool" (
   quest = Watershed(number, level).quest
   var game = at_first_fork(quest)
   for (order, tenths) in orders {
-    match order {
-      :up(side) => game.ascend(side)
-      :back => game.drop_back()
-      :hold(side) => game.steer(:held(side))
-      :point(across) => game.steer(:toward(F64(across) / 128.0))
-      :let_go => game.steer(:free)
-    }
-
+    obey(edit game, order)
     for _ in 0..tenths {
       (x, z) = (game.salmon.x, game.salmon.z)
       game.advance(0.02)
@@ -294,5 +298,78 @@ test "whatever she's told to do, her strength and her fate follow the plain mode
     expect game.journey.strength == left
     expect (game.place == :spent)
       == (left < 10 and game.journey.turns != game.journey.quest.way_home)
+  }
+}
+
+fn drift_into(edit game: Game, side: Side) {
+  game.steer(:toward(0.45 * channel.sign(side)))
+  while game.salmon.current() != side { game.advance(0.1) }
+}
+
+fn sample_of(game: Game, side: Side) -> Sample? { game.journey.sample(side, game.sky()) }
+
+test "a sample follows the weather while she stays, and a return takes the usual moment" {
+  var game = begin(1, :small)
+  downpour = Weather.rain(:downpour, :chalk)
+  dry_left = Taste { peat: 12, chalk: 17, iron: 22, pine: 49 }
+  wet_left = Taste { peat: 11, chalk: 24, iron: 20, pine: 45 }
+  wet_right = Taste { peat: 33, chalk: 19, iron: 27, pine: 21 }
+  drift_into(edit game, :left)
+  pass(edit game, 10)
+  drift_into(edit game, :right)
+  wait_for(edit game, downpour)
+  expect sample_of(game, :right) == Sample { taste: wet_right, other_sky: none }
+
+  // Two short visits don't add up to a taste.
+  for _ in 0..2 {
+    drift_into(edit game, :left)
+    pass(edit game, 3)
+    drift_into(edit game, :right)
+  }
+
+  drift_into(edit game, :left)
+  pass(edit game, 8)
+  expect sample_of(game, :left) == Sample { taste: dry_left, other_sky: :dry }
+  pass(edit game, 2)
+  expect sample_of(game, :left) == Sample { taste: wet_left, other_sky: none }
+  wait_for(edit game, :dry)
+  expect sample_of(game, :left) == Sample { taste: dry_left, other_sky: none }
+  expect sample_of(game, :right) == Sample { taste: wet_right, other_sky: downpour }
+  expect game.journey.strength == 83
+}
+
+test "however she's steered, her samples follow the plain model" (
+  number: RiverNumber,
+  level: Level,
+  orders: List<(Order, u8)>,
+) {
+  set_time_limit(2m)
+  var game = begin(number, level), tasted = Map<List<Side>, Weather>()
+
+  // The branch whose current she's in, and the eighths of a second since she entered it.
+  var within: List<Side>? = none, stayed = 0
+  for (order, eighths) in orders {
+    obey(edit game, order)
+    (turns, had) = (copy game.journey.turns, game.journey.strength)
+    for _ in 0..eighths {
+      game.advance(0.125)
+      now_within = game.salmon.current().map(side => turns + [side])
+      stayed = if now_within == within { stayed + 1 } else { 0 }
+      within = now_within
+      if within is some(branch) and stayed >= 8 and game.place == :at_fork {
+        tasted[branch] = game.sky()
+      }
+    }
+
+    if game.place == :under_way { within = none }
+    expect game.journey.strength == had
+    for side in Side.all {
+      (sample, sky) = (sample_of(game, side), tasted.get(turns + [side]))
+      expect (sample is none) == (sky is none)
+      (some(shown), some(then)) = (sample, sky) else continue
+      poured = bucket.Bucket(game.journey.quest.river.at(turns + [side]), then)
+      expect poured.tastes_of(Flavor.all.map(flavor => Int(shown.taste.percent(flavor))))
+      expect shown.other_sky == if then == game.sky() { none } else { then }
+    }
   }
 }

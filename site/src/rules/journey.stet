@@ -2,10 +2,14 @@
 import ./homing { Quest, is_more_like }
 import ./river { Reach, Side, reach_after, spring_after, stays_in }
 import ./strength { allowance, cost_of, least_cost }
+import ./taste { Taste }
 import ./weather { Weather }
 
 // She left a fork or a spring, in this weather, for the reach that these turns lead to.
 pub data Move { turns: List<Side>, is_upstream: Bool, sky: Weather, cost: Int }
+
+// A current as she last tasted it. `other_sky` is the weather then, unless it's the same as now.
+pub data Sample { taste: Taste, other_sky: Weather? }
 
 pub type Advice = go(Side) | go_back(forks: Int) | stay
 
@@ -19,7 +23,8 @@ pub type Journey {
   pub readonly strength: Int,
   pub readonly turns: List<Side> = [],
   pub readonly moves: List<Move> = [],
-  tasted: Set<List<Side>> = Set(),
+  // The weather in which she last tasted each branch, by the turns that lead to it.
+  pub readonly tasted: Map<List<Side>, Weather> = Map(),
   advised: Set<List<Side>> = Set(),
 }
   // She's in the river, and always has been.
@@ -126,8 +131,15 @@ pub spec fn has_one_more_move(now: Journey, before: Journey, sky: Weather) -> Bo
     and now.moves[count].sky == sky
 }
 
-pub fn Journey.taste(edit self, side: Side) { @tasted.add(@turns + [side]) }
-pub fn Journey.has_tasted(self, side: Side) -> Bool { @tasted.has(@turns + [side]) }
+pub fn Journey.taste(edit self, side: Side, sky: Weather) { @tasted[@turns + [side]] = sky }
+pub fn Journey.tasted_in(self, side: Side) -> Weather? { @tasted.get(@turns + [side]) }
+pub fn Journey.has_tasted(self, side: Side) -> Bool { @tasted_in(side) is not none }
+
+pub fn Journey.sample(self, side: Side, now: Weather) -> Sample? {
+  sky = try @tasted_in(side)
+  branch = try @quest.river.follow(@turns + [side])
+  Sample { taste: branch.taste(sky), other_sky: if sky == now { none } else { sky } }
+}
 
 pub fn Journey.has_tried(self, side: Side) -> Bool {
   branch = @turns + [side]

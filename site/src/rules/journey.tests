@@ -10,7 +10,7 @@ test "she can't swim past a spring, or back out to sea" {
 
 test "each fork remembers what she tasted and tried there" {
   var journey = Journey(small_quest())
-  journey.taste(:left)
+  journey.taste(:left, :dry)
   expect journey.ascend(:right, :dry)
   expect not journey.has_tasted(:left) and not journey.has_tried(:right)
   expect journey.drop_back(:dry)
