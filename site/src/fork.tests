@@ -1,5 +1,6 @@
-import test_tabs { css, role, wait }
-import ./steps { at_first_fork, prompt, swim }
+import test_tabs { BrowserTab, css, role, wait }
+import ./rules/watershed { Watershed }
+import ./steps { at_first_fork, prompt, swim, taste, wait_for }
 
 with test_tabs
 
@@ -72,4 +73,76 @@ test "a hint points the way, or says that she has passed it" {
   expect prompt(tab) == "Two waters meet. Drag, or hold ← and →, to drift across and taste each."
   tab.press("h")
   expect prompt(tab) == "She lost the trace at the last fork."
+}
+
+// All that a card says of its sample, and whether it offers Taste.
+fn card(tab: BrowserTab, side: Str) -> Text {
+  parts = ["b", ".likeness", ".tasted"].flat_map(part => tab.texts(css(".{side} {part}")))
+  parts.join(", ") + if tab.is_visible("Taste {side}") { " [Taste]" } else { "" }
+}
+
+test "a sample stays as she tasted it once she leaves, until she tastes it afresh" {
+  set_time_limit(3m)
+  tab = at_first_fork()
+  taste(tab, "left")
+  taste(tab, "right")
+  expect card(tab, "left") == "12%, 17%, 22%, 49%, 64% like home"
+  expect card(tab, "right") == "36%, 15%, 27%, 22%, 37% like home"
+  bars = tab.bounding_boxes(css(".track"))
+
+  wait_for(tab, "A downpour on the chalk downs")
+  expect card(tab, "left") == "12%, 17%, 22%, 49%, 64% like home, Tasted under clear skies [Taste]"
+  expect tab.texts(css(".left :is(.flow-rate, .cost)")) == ["2,659 L/s", "costs 14"]
+  expect card(tab, "right") == "33%, 19%, 27%, 21%, 36% like home"
+  expect tab.attribute(css(".left li:last-child .sampled"), "style") == "width: 49%;"
+  expect tab.bounding_boxes(css(".track")) == bars
+
+  taste(tab, "left")
+  expect card(tab, "left") == "11%, 24%, 20%, 45%, 60% like home"
+  wait_for(tab, "Clear skies")
+  expect card(tab, "left") == "12%, 17%, 22%, 49%, 64% like home"
+  expect card(tab, "right")
+    == "33%, 19%, 27%, 21%, 36% like home, Tasted in a downpour on the chalk downs [Taste]"
+  expect tab.texts(css(".strength strong")) == ["83"]
+}
+
+test "samples are still there when she drops back, and starting over clears them" {
+  set_time_limit(3m)
+  tab = at_first_fork()
+  taste(tab, "right")
+  taste(tab, "left")
+  swim(tab, ["Swim up left"])
+  expect card(tab, "right") == "?, ?, ?, ? [Taste]"
+  wait_for(tab, "A downpour on the chalk downs")
+  swim(tab, ["Drop back"])
+  expect tab.is_visible("A downpour on the chalk downs")
+  expect card(tab, "left") == "12%, 17%, 22%, 49%, 64% like home, Tasted under clear skies [Taste]"
+  expect card(tab, "right") == "36%, 15%, 27%, 22%, 37% like home, Tasted under clear skies [Taste]"
+  tab.click("Pause and help")
+  tab.click("Start over at sea")
+  swim(tab, ["Swim in from the sea"])
+  wait(1s)
+  expect card(tab, "left") == "?, ?, ?, ? [Taste]" and card(tab, "right") == "?, ?, ?, ? [Taste]"
+}
+
+test "an old sample is named only in other weather, and the ending goes by the weather of her choice" {
+  set_time_limit(5m)
+  tab = at_first_fork(level: "great", number: 2024)
+  tab.resize(390, 700)
+  taste(tab, "right")
+  taste(tab, "left")
+  wait_for(tab, "A downpour on the peat moors")
+  expect card(tab, "right") == "16%, 33%, 18%, 33%, Tasted under clear skies [Taste]"
+  wait_for(tab, "Clear skies")
+  expect card(tab, "right") == "16%, 33%, 18%, 33%"
+  wait_for(tab, "A downpour on the chalk downs")
+  expect card(tab, "right") == "16%, 33%, 18%, 33%, Tasted under clear skies [Taste]"
+  swim(tab, ["Swim up right"])
+  expect tab.texts(css(".strength strong")) == ["115"]
+
+  for side in Watershed(2024, :great).quest.way_home[1..] { swim(tab, ["Swim up {side.name}"]) }
+  wait(5s)
+  expect tab.texts(css(".paid"))[0] == "Cost 18"
+  expect tab.texts(css("li small"))[0]
+    == "66% like home, against 48%. A downpour on the chalk downs."
 }
