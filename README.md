@@ -66,6 +66,10 @@ same one. Only the bests are saved, and a reload starts again at sea.
 - **"Told apart" is about the two currents.** The homeward one's lead may be owed to home's neighbors.
   On about 22% of great rivers, 5% of long ones and 0.2% of small ones, some sample on the way would
   read the same in dry weather if home dried up. The first fork of great river 1 is one.
+- **"Told apart" is in one weather.** On 80 great rivers and 6 long ones, samples from two different
+  rains can favor the wrong branch, so the help says to compare them in the same weather. At the first
+  fork of great river 218, home is to the right, which is 62% like it in a downpour on the chalk downs.
+  The left is 63% in one on the pine woods.
 - **A wrong spring need only differ from home.** On about 200 rivers, one is 98% or 99% like it.
 - **The four percents always add up to 100,** so a rounded one may lie outside those that it's mixed
   from. At the first fork of small river 101, both currents show 10% iron, and their mixture 11%.

@@ -18,8 +18,14 @@ pub view Help() {
         "What spills past an outline doesn't count."
       </p>
       <p>
-        "Rain can make the trace clearer or fainter, but never turns it the wrong way. If a fork is "
-        "too close to call, wait for the weather to change."
+        "A sample shows the water as she last tasted it. It follows the weather while she stays in "
+        "that current, and stays as it was once she leaves. If it's from other weather, its card says "
+        "so, and she can taste it again for no strength."
+      </p>
+      <p>
+        "Rain can make the trace clearer or fainter, but never turns it the wrong way, so long as "
+        "both samples are from the same weather. If a fork is too close to call, wait for the weather "
+        "to change, and taste both again."
       </p>
       <h2>"Her strength"</h2>
       <p>

@@ -70,13 +70,20 @@ test "from the sea to the ending, the ? key works just where its button does" {
   check_help_key(tab)
 }
 
-test "the help explains her strength, and opens at its top on a small phone" {
+test "the help explains samples and her strength, and opens at its top on a small phone" {
   set_time_limit(2m)
   tab = at_first_fork()
   tab.resize(320, 568)
   tab.press("?")
   wait(1s)
-  for words in ["costs 10", "A hint costs 8", "she's spent", "3,000 eggs"] {
+  for words in [
+    "as she last tasted it",
+    "from the same weather",
+    "costs 10",
+    "A hint costs 8",
+    "she's spent",
+    "3,000 eggs",
+  ] {
     expect tab.has_text(css(".help"), words)
   }
 

@@ -373,3 +373,12 @@ test "however she's steered, her samples follow the plain model" (
     }
   }
 }
+
+test "samples from two different storms can favor the wrong branch, as README.md warns" {
+  var trip = Journey(Watershed(218, :great).quest)
+  trip.taste(:right, :rain(:downpour, :chalk))
+  trip.taste(:left, :rain(:downpour, :pine))
+  samples = Side.all.filter_map(side => trip.sample(side, :dry))
+  expect samples.map(sample => likeness(sample.taste, trip.quest.home.taste)) == [63, 62]
+  expect trip.quest.way_home[0] == :right
+}
