@@ -77,6 +77,8 @@ button:has(.cost) { padding-block: 0 }
 .gauges { grid-area: sky; display: flex; flex-direction: column; align-items: end; gap: 0.4rem }
 .sky { display: flex; align-items: center; padding-block: 0.55rem }
 .sky small { display: block; color: #a9c6cf }
+.vitals { display: flex; gap: 0.4rem; max-width: 100% }
+.time { display: flex; align-items: center; padding-block: 0.55rem; font-variant-numeric: tabular-nums }
 
 /* At the end of her swim, this leaves the gravel in sight. */
 .mingled.aside { grid-column: left; justify-self: start; max-width: 16rem }
@@ -137,6 +139,13 @@ dialog.help .row { position: sticky; bottom: 0; padding-block: 0.8rem 1.2rem; ba
   .current > footer { display: contents }
   .current button { grid-area: taste; justify-self: start; padding-inline: 0.35rem }
   .current button.end { grid-area: swim }
+}
+
+/* Where her strength and the time share a narrow column, each has its name over its figure. */
+@media (max-width: 44rem), (max-width: 62rem) and (max-height: 40rem) {
+  .swimming .vitals .panel { flex-wrap: wrap; gap: 0 0.35rem; line-height: 1.2 }
+  .vitals #strength { width: 100% }
+  .time { flex-direction: column }
 }
 
 /* On a short phone, the bottom panel's buttons go beside its words, to leave her in sight. */

@@ -74,7 +74,7 @@ fn has_overlap(parts: [BoundingBox]) -> Bool {
 }
 
 // Whether everything is on the screen, no panel covers another or the middle of her body, and each
-// card has room for what's on it.
+// one has room for what's on it.
 fn fits(tab: BrowserTab, width: F64, height: F64) -> Bool {
   eye = Camera { x: 0.0, z: 0.0, width, height, haze: rgb(0, 0, 0), time: 0.0 }
   her = eye.see(0.0, 1.35, camera.behind_her)
@@ -82,7 +82,9 @@ fn fits(tab: BrowserTab, width: F64, height: F64) -> Bool {
     + [BoundingBox { x: her.x - 20.0, y: her.y - 5.0, width: 40.0, height: 10.0 }]
   if has_overlap(parts) { return false }
   if has_overlap(tab.bounding_boxes(css(".current :is(header, p, ul, button)"))) { return false }
-  if tab.overflows_horizontally(css(".left")) or tab.overflows_horizontally(css(".right")) {
+  if [".left", ".right", ".strength", ".time"].any(
+    panel => tab.overflows_horizontally(css(panel))
+  ) {
     return false
   }
 

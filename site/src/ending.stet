@@ -5,6 +5,7 @@ import ./brush { Brush }
 import ./chart/chart
 import ./chart/label { Label }
 import ./chart/sheet { Sheet }
+import ./narration
 import ./play
 import ./rules/eggs { Clutch }
 import ./rules/logbook { Choice }
@@ -107,8 +108,6 @@ view Best() {
 }
 
 view Totals() {
-  seconds = play.run.whole_seconds()
-
   <dl class="totals">
     <div>
       <dt>"Swum"</dt><dd>"{logbook.kilometers(play.journey).to_fixed(1)} km"</dd>
@@ -117,7 +116,7 @@ view Totals() {
       <dt>"Wrong turns"</dt><dd>"{logbook.wrong_turns(play.journey)}"</dd>
     </div>
     <div><dt>"Hints"</dt><dd>"{play.journey.hints()}"</dd></div>
-    <div><dt>"Time"</dt><dd>"{seconds / 60}:{(seconds % 60).zero_pad(2)}"</dd></div>
+    <div><dt>"Time"</dt><dd>{narration.time(play.seconds_swum)}</dd></div>
   </dl>
 }
 

@@ -2,7 +2,7 @@ import test_tabs { BrowserTab, css, wait }
 import ./rules/point { Point }
 import ./rules/watershed { Watershed }
 import ./steps {
-  at_ending_after_detour, at_first_fork, prompt, swim, swim_when_dry, wait_for,
+  at_ending_after_detour, at_first_fork, prompt, swim, swim_when_dry, time_shown, wait_for,
   with_17_in_a_downpour,
 }
 
@@ -66,7 +66,9 @@ test "when she's spent, the ending says where, and has no word of eggs or young"
   tab.press("down")
   expect prompt(tab) == "She is spent, and sinks to rest in the River Brora."
   expect tab.count(css(".current")) == 0
+  stopped_at = time_shown(tab)
   wait(5s)
+  expect tab.texts(css(".totals dd")).last() == stopped_at
   expect tab.texts(css("h1")) == ["Her strength gave out in the River Brora"]
   expect tab.is_visible("Home is the Kite Burn")
   expect tab.texts(css(".ledger dd")) == ["133", "114", "16", "3"]

@@ -53,6 +53,8 @@ pub fn reason(refusal: Refusal, left: Int) -> Text {
   }
 }
 
+pub fn time(seconds: Int) -> Text { "{seconds / 60}:{(seconds % 60).zero_pad(2)}" }
+
 pub fn tasted_in(sky: Weather) -> Text {
   "Tasted {if sky == :dry { "under" } else { "in" }} {sky.label().lower_ascii()}"
 }

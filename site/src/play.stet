@@ -26,6 +26,7 @@ var refused: Effort? = none
 pub live place = @run.place
 pub live journey = @run.journey
 pub live sky = @run.sky()
+pub live seconds_swum = @run.whole_seconds()
 pub live current = @run.salmon.current()
 pub live refusal = if @refused is some(effort) { @run.refusal(effort) } else { none }
 

@@ -43,6 +43,8 @@ pub fn taste(tab: BrowserTab, side: Str) {
 
 pub fn prompt(tab: BrowserTab) -> Text { tab.texts(css(".prompt")).join("") }
 
+pub fn time_shown(tab: BrowserTab) -> Text { tab.texts(css(".time strong")).join("") }
+
 pub fn wait_for(tab: BrowserTab, sky: Str) { expect becomes_true(5m, () => tab.is_visible(sky)) }
 
 // Presses each button, and only swims up under clear skies, so that each branch costs 10.

@@ -25,7 +25,10 @@ pub view Swimming() {
     </p>
     <div class="gauges">
       <Sky/>
-      <Strength left={play.journey.strength} started_with={play.journey.started_with}/>
+      <div class="vitals">
+        <Strength left={play.journey.strength} started_with={play.journey.started_with}/>
+        <Time/>
+      </div>
     </div>
     if play.place == :at_fork and @reach.source is :fork(left, right) {
       <CurrentCard side={:left} branch={left}/>
@@ -67,6 +70,13 @@ pub view Swimming() {
     </section>
   </div>
   if play.is_paused { <Help/> }
+}
+
+view Time() {
+  <section class="panel time">
+    <span id="time">"Time"</span>
+    <strong role="timer" aria-labelledby="time">{narration.time(play.seconds_swum)}</strong>
+  </section>
 }
 
 view Sky() {

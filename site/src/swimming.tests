@@ -5,7 +5,7 @@ import ./rules/river { Reach, Side }
 import ./rules/taste { Flavor }
 import ./rules/watershed { Watershed }
 import ./rules/weather { Rain, Weather }
-import ./steps { at_first_fork, prompt, swim }
+import ./steps { at_first_fork, prompt, swim, time_shown }
 
 with test_tabs
 
@@ -141,4 +141,24 @@ test "on a great river, a player who reads nothing but the panels gets home" {
   check_panels(tab, quest.river.at(turns))
   expect prompt(tab) == "This is the water. She is home."
   expect widths(tab, ".strip span") == percents(tab, ".memory b")
+}
+
+test "the time runs as she swims, stands still for the help, and ends as the ending's" {
+  set_time_limit(3m)
+  tab = at_first_fork()
+  tab.resize(390, 700)
+
+  // The frames' times add up to a hair under each whole second, so this reads it between seconds.
+  wait(500ms)
+  expect tab.texts(css(".time > *")) == ["Time", "0:08"]
+  wait(57s)
+  expect time_shown(tab) == "1:05"
+  tab.press("?")
+  wait(4s)
+  expect time_shown(tab) == "1:05"
+  tab.press("escape")
+  swim(tab, ["Swim up left", "Swim up right", "Swim up left"])
+  expect prompt(tab) == "This is the water. She is home." and time_shown(tab) == "1:24"
+  wait(5s)
+  expect tab.texts(css(".totals dd")).last() == "1:24"
 }

@@ -1,4 +1,4 @@
-.strength { display: flex; align-items: center; width: 17rem; max-width: 100%; padding-block: 0.55rem }
+.strength { display: flex; align-items: center; width: 17rem; min-width: 0; padding-block: 0.55rem }
 strong { min-width: 3ch; font-variant-numeric: tabular-nums; text-align: end }
 .bar { flex: 1; overflow: hidden; height: 0.6em; border-radius: 0.3em; background: #ffffff24 }
 .bar div { height: 100%; background: #8fdcff; transition: width 0.8s ease-out, background-color 0.8s }
