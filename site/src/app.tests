@@ -25,14 +25,24 @@ test "she's silver at sea" {
   expect flank.r > 170 and flank.g > 190 and flank.b > 200
 }
 
-test "at home, her eggs glow in the gravel" {
+// How many of 21 pixels along the middle of this row have the bright orange of an egg.
+fn egg_pixels(tab: BrowserTab, y: F64) -> Int {
+  List
+    .filled_by(21, i => tab.color_at(css(".underwater"), 590.0 + 5.0 * F64(i), y))
+    .count(pixel => pixel.r > 190 and pixel.r > pixel.b + 100)
+}
+
+test "at home, her eggs glow in the gravel, and her shadow falls among them" {
   set_time_limit(2m)
   tab = at_first_fork()
-  expect tab.color_at(css(".underwater"), 640.0, 575.0).r < 150
+  expect egg_pixels(tab, 630.0) == 0 and egg_pixels(tab, 700.0) == 0
   swim(tab, ["Swim up left", "Swim up right", "Swim up left"])
   expect prompt(tab) == "This is the water. She is home."
   wait(2s)
-  expect tab.color_at(css(".underwater"), 640.0, 575.0).r > 190
+
+  // Her shadow is on the bed, from row 647 to row 690. There are eggs both behind and before it.
+  expect egg_pixels(tab, 630.0) > 10 and egg_pixels(tab, 700.0) > 10
+  expect egg_pixels(tab, 595.0) == 0
 }
 
 test "on a phone, each panel fits the screen, and a finger steers her" {

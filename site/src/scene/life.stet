@@ -7,6 +7,7 @@ import ./camera { Camera, surface }
 
 const silver = rgb(206, 232, 236)
 const roe = rgb(255, 138, 70)
+const egg_radius = 0.045
 
 // A small fish that faces right, as (x, y) in body lengths.
 const fry = [(0.5, 0.0), (0.25, 0.11), (-0.05, 0.1), (-0.35, 0.02), (-0.52, 0.13), (-0.47, 0.0)]
@@ -40,20 +41,29 @@ pub fn paint_spring(brush: Brush, eye: Camera, x: F64, z: F64) {
   }
 }
 
-// Her eggs drift from `vent` into the gravel, as `laid` goes from 0 to 1. One in 35 is drawn.
+// Her eggs drift from `vent` onto the bed around (x, z), as `laid` goes from 0 to 1. One in 35 is
+// drawn, each with its own small shadow.
 pub fn paint_eggs(brush: Brush, eye: Camera, vent: Point, x: F64, z: F64, eggs: Int, laid: F64) {
   count = eggs / 35
   scale = eye.scale(z)
   brush.glow(eye.see(x, 1.0, z), 6.0 * scale, rgb(255, 206, 130), 0.4 * laid)
   brush.glow(eye.see(x, 0.1, z), 1.5 * scale, roe, 0.5 * laid)
-  for i in 0..count {
-    released = 0.75 * F64(i) / F64(count)
-    if laid <= released { break }
+  radius = egg_radius * scale
+  spots = List.filled_by(count, i => {
     (out, angle) = (0.075 * F64(i).sqrt(), 2.39996 * F64(i))
-    bed = eye.see(x + out * angle.cos(), 0.2 - 0.15 * out, z + 0.6 * out * angle.sin())
-    egg = vent.toward(bed, ramp(laid, released, released + 0.2))
-    brush.load((roe * (0.8 + 0.2 * scatter(angle, 0.0))).css())
-    brush.oval(egg, 0.045 * scale, 0.045 * scale)
+    (F64(i), eye.see(x + out * angle.cos(), 0.0, z + 0.7 * out * angle.sin()))
+  })
+
+  // The farthest go first, so that the nearer ones lie in front of them.
+  for (nth, bed) in spots.sorted_by(spot => spot.1.y) {
+    released = 0.75 * nth / F64(count)
+    if laid <= released { continue }
+    settled = ramp(laid, released, released + 0.2)
+    egg = vent.toward(bed - Point { y: radius }, settled)
+    brush.load(rgb(40, 14, 4).css(0.45 * settled))
+    brush.oval(bed - Point { y: 0.3 * radius }, 1.2 * radius, 0.6 * radius)
+    brush.load((roe * (0.8 + 0.2 * scatter(nth, 0.0))).css())
+    brush.oval(egg, radius, radius)
     brush.load("#ffe9c4")
     brush.oval(egg + Point { x: 0.014, y: -0.016 } * scale, 0.013 * scale, 0.013 * scale)
   }

@@ -97,7 +97,7 @@ pub fn Scene.paint(self, brush: Brush, width: F64, height: F64, run: Game) {
   if run.clutch() is some(clutch) {
     home = channel_at(quest.river, quest.way_home)
     vent = @pose(run).vent(eye)
-    life.paint_eggs(brush, eye, vent, home.head_x, home.pool() + 1.0, clutch.laid, @eggs_laid)
+    life.paint_eggs(brush, eye, vent, home.head_x, home.pool(), clutch.laid, @eggs_laid)
   }
 
   @pose(run).paint(brush, eye)

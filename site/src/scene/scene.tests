@@ -66,5 +66,5 @@ test "when she's spent she lies on the bed, faded, and with no eggs" with test_t
   expect tab.color_at(css(".underwater"), 640.0, 445.0).r < 120
   faded = tab.color_at(css(".underwater"), 640.0, 615.0)
   expect faded.r > 140 and faded.r < faded.g + 90
-  expect tab.color_at(css(".underwater"), 560.0, 585.0).r < 120
+  expect tab.color_at(css(".underwater"), 600.0, 700.0).r < 120
 }
