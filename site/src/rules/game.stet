@@ -86,6 +86,7 @@ pub proof fn she_is_never_stranded(game: Game, side: Side) {
 
 pub fn Game.new(quest: Quest, river_number: Int) -> Game {
   claim identical(result.journey.quest, quest) and result.place == :at_sea
+  claim result.journey.tasted.is_empty()
 
   salmon = swimmer.at_sea(channel.from_the_sea(quest.river))
   Game { journey: Journey(quest), salmon, river_number }
@@ -117,6 +118,7 @@ pub fn Game.refusal(self, effort: Effort) -> Refusal? {
 }
 
 pub fn Game.ascend(edit self, side: Side) {
+  claim identical(@journey.tasted, old @journey.tasted)
   claim if old @place == :at_fork and old @refusal(:swim_up(side)) is none {
     @place == :under_way
       and @journey.turns == old @journey.turns + [side]
@@ -134,6 +136,7 @@ pub fn Game.ascend(edit self, side: Side) {
 }
 
 pub fn Game.ask_instinct(edit self) {
+  claim identical(@journey.tasted, old @journey.tasted)
   claim if old @place == :at_fork and old @refusal(:hint) is none {
     @journey.has_asked_here()
       and @journey.strength == old @journey.strength - old @journey.hint_cost()
@@ -154,6 +157,7 @@ pub fn Game.can_drop_back(self) -> Bool {
 }
 
 pub fn Game.drop_back(edit self) {
+  claim identical(@journey.tasted, old @journey.tasted)
   claim if old @can_drop_back() {
     @place == :under_way
       and is_just_below(@journey.turns, old @journey.turns)
@@ -215,6 +219,21 @@ pub fn Game.advance(edit self, seconds: F64) {
   claim if old @place == :under_way and @salmon.is_in_pool() {
     @place is :at_fork | :at_wrong_spring | :at_home | :spent
       and (@place == :at_home) == (@journey.turns == @journey.quest.way_home)
+  }
+
+  // She never tastes water that she isn't in.
+  claim every way: List<Side> {
+    @journey.tasted.get(way) == (old @journey.tasted).get(way)
+      or (@salmon.current() is some(side) and way == @journey.turns + [side])
+  }
+
+  // Once she has stayed in a current for long enough, its sample is in the present weather.
+  spec is_swimming = old @place is not (:at_sea | :at_home | :spent)
+  spec is_long_enough = is_swimming and old @seconds_in_current + seconds >= 0.9
+  claim if is_long_enough and @salmon.current() is some(side) and old @salmon.current() == side {
+    @journey.tasted.get(@journey.turns + [side]) == @sky()
+  } else {
+    identical(@journey.tasted, old @journey.tasted)
   }
 
   if @place == :at_sea { return @salmon.idle(seconds) }

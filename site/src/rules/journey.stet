@@ -2,7 +2,7 @@
 import ./homing { Quest, is_more_like }
 import ./river { Reach, Side, reach_after, spring_after, stays_in }
 import ./strength { allowance, cost_of, least_cost }
-import ./taste { Taste }
+import ./taste { Flavor, Taste }
 import ./weather { Weather }
 
 // She left a fork or a spring, in this weather, for the reach that these turns lead to.
@@ -59,6 +59,7 @@ pub spec fn is_just_below(lower: [Side], upper: [Side]) -> Bool {
 
 pub fn Journey.new(take quest: Quest) -> Journey {
   claim identical(result.quest, quest) and result.moves.is_empty()
+  claim result.tasted.is_empty()
 
   started_with = strength.at_start(quest)
   Journey { quest, started_with, strength: started_with }
@@ -131,11 +132,36 @@ pub spec fn has_one_more_move(now: Journey, before: Journey, sky: Weather) -> Bo
     and now.moves[count].sky == sky
 }
 
-pub fn Journey.taste(edit self, side: Side, sky: Weather) { @tasted[@turns + [side]] = sky }
+pub fn Journey.taste(edit self, side: Side, sky: Weather) {
+  // It takes no strength, and changes nothing but that one sample.
+  claim identical(self, Journey { ..old self, tasted: @tasted })
+  claim every way: List<Side> {
+    @tasted.get(way) == if way == @turns + [side] { some(sky) } else { (old @tasted).get(way) }
+  }
+
+  @tasted[@turns + [side]] = sky
+}
+
 pub fn Journey.tasted_in(self, side: Side) -> Weather? { @tasted.get(@turns + [side]) }
 pub fn Journey.has_tasted(self, side: Side) -> Bool { @tasted_in(side) is not none }
 
 pub fn Journey.sample(self, side: Side, now: Weather) -> Sample? {
+  spec current = reach_after(@quest.river, @turns + [side])
+  spec then = @tasted.get(@turns + [side])
+  claim (result is not none) == (current is not none and then is not none)
+
+  // It names the weather in which she last tasted it, unless that's the present weather.
+  claim if result is some(sample) {
+    (sample.other_sky else now) == then and sample.other_sky != now
+  }
+
+  // It's a taste that this current really has, in the weather that it names or else the present.
+  claim if result is some(sample) and current is some(reach) {
+    every flavor: Flavor {
+      sample.taste.percent(flavor) == river.shown_of(reach, sample.other_sky else now, flavor)
+    }
+  }
+
   sky = try @tasted_in(side)
   branch = try @quest.river.follow(@turns + [side])
   Sample { taste: branch.taste(sky), other_sky: if sky == now { none } else { sky } }
