@@ -86,7 +86,15 @@ These are **proved**, for any river whose numbers don't overflow. One that did w
   weather. The brief doesn't say what "told apart" means. Here it means that the homeward current's
   likeness, from those whole percents, beats the other's by at least 3 points, and that at least 2% of
   that current is home's own water.
-- So a salmon who always takes the current with more likeness gets home, however the weather changes.
+- So a salmon who always takes the current with more likeness, with both judged in the same weather,
+  gets home, however the weather changes between forks.
+- A sample is a taste that its current really has, in the weather that it names, or in the present
+  weather if it names none. That's the weather in which she last tasted it, and it never names the
+  present one. Putting it on the card is only tested.
+- A sample changes only while she's in its current, and is in the present weather once she has stayed
+  for long enough. Swimming up, dropping back and hints keep every sample, and a new game has none.
+  Timing her stay, and telling which current she's in, are only tested.
+- Tasting takes no strength, however often she does it.
 - No wrong spring has exactly the taste that she remembers.
 - A stream that's proposed as home is accepted, on that same river, whenever it can be told apart by
   the lead that was asked for and is counted as the only spring with its taste. That this count is
@@ -117,7 +125,7 @@ These are **proved**, for any river whose numbers don't overflow. One that did w
 
 The proofs stop at the search for a river, at how her body moves, and at what the views and canvases
 draw. They share `Taste.percent`, the table of how much rain swells a stream, the forecast and the
-test of whether she's in a pool with the code. So these are **only tested**.
+tests of whether she's in a pool or a current with the code. So these are **only tested**.
 
 - Every river number finds a home, at each size, and asks for a lead of 10 points on a small river and
   6 on a long one. The test tries them all. That a home keeps the lead that was asked for is proved.
@@ -128,19 +136,22 @@ test of whether she's in a pool with the code. So these are **only tested**.
 - The page shows those flows, percents and bars. The tests compare them with figures worked out by
   hand at one fork, and with a plain model at each stop of a detour on a small river and of a whole
   game on a great one, dry and in rain. After each event, the page's river is the one that she swims.
+- A card keeps its sample, names its weather and offers Taste as above, and its bars stay put as that
+  note comes. However she's steered, her samples are those that a plain model says.
+- Time runs as she swims, stands still for the help, and ends as the ending's Time.
 - The page shows her strength and each cost, and says why a key or a button is refused. A fork that
   has given a hint gives it again for nothing. Any series of orders leaves her the strength that a
   plain model says.
 - A best outlasts a reload and another tab's save, and the game plays with a record that's damaged or
   can't be written.
-- She looks more worn as she weakens, and sinks and can't be steered when she's spent. Her eggs lie in
-  the gravel at home. Only a few pixels of those pictures are checked.
+- She looks more worn as she weakens, and sinks and can't be steered when she's spent. Her eggs lie on
+  the bed at home, where her shadow falls. Only a few pixels of those pictures are checked.
 - The ribbons in the water are given each current's share of the flow, dry and in rain, and roughly
   its taste. Their pixels are checked at one fork, and only for which colors prevail on each side.
 - She moves without jumps and always reaches the pool that her turns lead to, and the keys, the
   pointer, touch and pausing work.
-- The panels fit, and leave the middle of the pool in sight, in 16 windows from 320 by 568 up. In a
-  smaller one they may overlap, and can be scrolled.
+- The panels fit, and leave the middle of the pool in sight, in 23 windows from 320 by 568 up, even
+  when a card names its weather. In a smaller one they may overlap, and can be scrolled.
 - Both endings' totals and sums, and the words of their lists, match the journey.
 - The map has every stream, striped with its own taste. That's read from the pixels of one small river
   and one great one, for stripes at least 2 pixels wide. On the small one, her trail goes up and down
