@@ -78,54 +78,64 @@ same one. Only the bests are saved, and a reload starts again at sea.
 
 These are **proved**, for any river whose numbers don't overflow. One that did would panic.
 
+**The water**
+
 - The flow below a fork is exactly the sum of the flows above it, in any weather.
 - Tastes mix in proportion to those flows, with nothing rounded on the way. The whole percents that
   are worked out for display add up to 100, and each is less than a point from the exact share.
 - Rain never changes a spring's own taste.
+
+**Home**
+
 - A stream is home only if its trace can be told apart at each fork on the way, in all 17 kinds of
-  weather. The brief doesn't say what "told apart" means. Here it means that the homeward current's
-  likeness, from those whole percents, beats the other's by at least 3 points, and that at least 2% of
-  that current is home's own water.
-- So a salmon who always takes the current with more likeness, with both judged in the same weather,
-  gets home, however the weather changes between forks.
+  weather. Here "told apart" means that the homeward current's likeness beats the other's by at least
+  3 points, and that at least 2% of that current is home's own water.
+- No wrong spring has exactly the taste that she remembers.
+- When the game looks for a home, a stream passes if it leads by enough at each fork and no other
+  spring is found with its taste. That the game never finds such a twin by mistake is only tested.
+- A salmon who always swims up the current with more likeness gets home, if at each fork she compares
+  the two in the same weather. Two samples from different weather carry no such promise (see Limits).
+- If she also takes no hints and never drops back, she's never refused and never spent.
+
+**Samples**
+
 - A sample is a taste that its current really has, in the weather that it names, or in the present
   weather if it names none. That's the weather in which she last tasted it, and it never names the
-  present one. Putting it on the card is only tested.
-- A sample changes only while she's in its current, and is in the present weather once she has stayed
-  for long enough. Swimming up, dropping back and hints keep every sample, and a new game has none.
-  Timing her stay, and telling which current she's in, are only tested.
+  present one.
+- As time passes, a sample changes only while she's in its current, and is in the present weather once
+  she has stayed for long enough. Swimming up, dropping back and hints keep every sample, and a new
+  game has none. Timing her stay, and that steering by itself changes no sample, are only tested.
 - Tasting takes no strength, however often she does it.
-- No wrong spring has exactly the taste that she remembers.
-- A stream that's proposed as home is accepted, on that same river, whenever it can be told apart by
-  the lead that was asked for and is counted as the only spring with its taste. That this count is
-  never too high is only tested.
-- She's always in the river, and neither the game, the underwater view nor the ending ever asks for a
-  reach that's past a spring.
-- Her moves form one unbroken walk from the sea, a fork at a time. The legs that her trail and her
-  distance are worked out from follow that walk.
-- At a fork she can take either branch, or a hint, unless the rules above refuse it. A refusal changes
-  nothing. Unless she's spent, she can drop back from any wrong spring, and from any fork but the
-  first. Time makes no choices for her, and takes no strength.
+
+**Her journey**
+
+- She goes one fork at a time, and never past a spring. Her trail and her distance are worked out from
+  just the stretches that she swam. Nothing on the page asks for a stretch that isn't there.
+- At a fork she can take either branch, or a hint, unless she's too weak, as "Refusals" says above. A
+  refusal changes nothing. Waiting makes no choices for her, and takes no strength.
 - Costs, and the strength that she starts with, are as above. Her strength is never below 0, and is
-  exactly what she started with, less 8 for each hint and each branch's cost as she set off. That the
-  page shows those same costs is only tested.
-- A salmon who takes no hints, and always swims up the current with more likeness, is never refused
-  and never spent, whatever the weather at each fork.
-- She's never stranded. Unless she's spent, neither branch of a fork is refused under clear skies. The
-  clock runs until she's home or spent, and the first 28 seconds of each minute are clear.
+  exactly what she started with, less 8 for each hint and each branch's cost as she set off.
+- She's never stranded in a pool. Unless she's spent, she can drop back from any wrong spring or any
+  fork but the first, and can take either branch under clear skies. The forecast is clear for the first
+  28 seconds of each minute. That she always gets from one pool to the next is only tested.
 - Once she's in a pool, she's told that she is home if it's the home spring, and nowhere else. In any
-  other she's spent just if she has less than 10, and then she can't swim up, drop back or get a hint.
-- She lays eggs only at home, and as many as the sum above gives.
-- A river's best is replaced just by a first or a higher number, and no other river's is touched.
-  Saving it in the browser is only tested.
-- The advice for a place names the next turn toward home, or else the number of forks back to the
-  first wrong one. Putting it into words is only tested.
+  other pool she's spent exactly when she has less than 10, and then she can't swim up, drop back or
+  get a hint.
+- A hint names the next turn toward home, or else the number of forks back to her first wrong turn.
+  So does the advice at a wrong spring.
+
+**The ending**
+
+- She lays eggs only at home, and as many as the sum above gives for her strength and her time.
+- A river's best is the most eggs that have been recorded for it, and recording them touches no other
+  river's. That her eggs are recorded when she gets home, and saved in the browser, is only tested.
 - The ending's list has each choice that she made, in order, with the right stream, verdict and cost,
   and both likenesses in the weather of that moment.
 
-The proofs stop at the search for a river, at how her body moves, and at what the views and canvases
-draw. They share `Taste.percent`, the table of how much rain swells a stream, the forecast and the
-tests of whether she's in a pool or a current with the code. So these are **only tested**.
+The proofs cover what the game works out, and not the words, figures and pictures that show it, or the
+keys and buttons. They don't cover how a river is made, or how her body moves. They also take the
+code's word for each flavor's percent, how much rain swells a stream, what the time and the weather are
+now, and whether she's in a pool or a current. So these are **only tested**.
 
 - Every river number finds a home, at each size, and asks for a lead of 10 points on a small river and
   6 on a long one. The test tries them all. That a home keeps the lead that was asked for is proved.
