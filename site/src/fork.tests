@@ -146,3 +146,22 @@ test "an old sample is named only in other weather, and the ending goes by the w
   expect tab.texts(css("li small"))[0]
     == "66% like home, against 48%. A downpour on the chalk downs."
 }
+
+test "samples from two storms favor the wrong branch, so she's asked to taste again" {
+  set_time_limit(5m)
+  tab = at_first_fork(level: "great", number: 218)
+  tab.resize(390, 700)
+  expect tab.texts(css(".memory b")) == ["34%", "22%", "3%", "41%"]
+  wait_for(tab, "A downpour on the pine woods")
+  taste(tab, "left")
+  taste(tab, "right")
+  wait_for(tab, "A downpour on the chalk downs")
+  expect card(tab, "left") == "11%, 22%, 40%, 27%, Tasted in a downpour on the pine woods [Taste]"
+  expect card(tab, "right") == "25%, 45%, 18%, 12%"
+  expect prompt(tab) == "The weather has changed. Taste the left again."
+
+  // Now the right is the fuller, by 62 to 58.
+  taste(tab, "left")
+  expect card(tab, "left") == "11%, 25%, 42%, 22%" and card(tab, "right") == "25%, 45%, 18%, 12%"
+  expect prompt(tab) == "Which fills more of home's outlines? Swim up that one."
+}
