@@ -1,12 +1,25 @@
 // The words that tell the player where she is, and what to do next.
 import ./rules/game { Place }
 import ./rules/journey { Journey, Refusal }
-import ./rules/river { Reach }
+import ./rules/river { Reach, Side }
 import ./rules/strength { hint_cost, least_cost }
+import ./rules/taste { likeness }
 import ./rules/weather { Weather }
 
+const swim_up_the_fuller = "Which fills more of home's outlines? Swim up that one."
+
 pub fn prompt(place: Place, trip: Journey) -> Text {
+  spec way_home = trip.quest.way_home
   claim (result == "This is the water. She is home.") == (place == :at_home)
+
+  // On the way home, a player who does as told is never sent up the wrong branch.
+  claim if result == swim_up_the_fuller and trip.turns.is_prefix_of(way_home) {
+    every now: Weather {
+      every side: Side {
+        is_fuller(trip, side, now) == (way_home.get(trip.turns.size) == side)
+      }
+    }
+  }
 
   name = trip.reach().name
   match place {
@@ -24,6 +37,13 @@ pub fn prompt(place: Place, trip: Journey) -> Text {
   }
 }
 
+// The sample on this side's card fills more of home's outlines than the one on the other's.
+spec fn is_fuller(trip: Journey, side: Side, now: Weather) -> Bool {
+  one = trip.sample(side, now) else return false
+  other = trip.sample(side.other(), now) else return false
+  likeness(one.taste, trip.quest.home.taste) > likeness(other.taste, trip.quest.home.taste)
+}
+
 fn instinct(trip: Journey) -> Text {
   claim (result == "She is home.") == (trip.turns == trip.quest.way_home)
 
@@ -39,7 +59,7 @@ table at_fork(has_tasted_left: Bool, has_tasted_right: Bool) -> Str {
   false | false => "Two waters meet. Drag, or hold ← and →, to drift across and taste each."
   true  | false => "Now drift across to the right."
   false | true  => "Now drift across to the left."
-  true  | true  => "Which fills more of home's outlines? Swim up that one."
+  true  | true  => swim_up_the_fuller
 }
 
 // `left` is her strength. At a fork that's enough for either branch, so only rain can refuse her
