@@ -39,7 +39,12 @@ same one. Only the bests are saved, and a reload starts again at sea.
 - **It follows the weather** for as long as she then stays in that current, and stops when she leaves.
 - **Its card names its weather** and offers Taste, whenever that isn't the present weather. Weather is
   the same if it's the same rain on the same land, so the note goes when that weather comes round again.
+- **The prompt** says to swim up the fuller current once both samples are from the same weather, even a
+  past one. If they aren't, it names whichever isn't from the present weather, as in "The weather has
+  changed. Taste the left again." Only the weathers decide that, on the way home or off it. A hint or a
+  refusal takes the prompt's place, and she may swim up whatever it says.
 - **Samples last** when she drops back to a fork. Starting over clears them.
+- **Dropping back may leave her in a current,** and she then tastes it as usual.
 - **All else follows the weather:** flows, costs, the ribbons and the mingled water. The ending's list
   gives both likenesses in the weather in which she chose, whatever her samples showed.
 
@@ -67,9 +72,9 @@ same one. Only the bests are saved, and a reload starts again at sea.
   On about 22% of great rivers, 5% of long ones and 0.2% of small ones, some sample on the way would
   read the same in dry weather if home dried up. The first fork of great river 1 is one.
 - **"Told apart" is in one weather.** On 80 great rivers and 6 long ones, samples from two different
-  rains can favor the wrong branch, so the help says to compare them in the same weather. At the first
-  fork of great river 218, home is to the right, which is 62% like it in a downpour on the chalk downs.
-  The left is 63% in one on the pine woods.
+  rains can favor the wrong branch. The prompt then asks for a fresh taste, so they mislead only a player
+  who ignores it. At the first fork of great river 218, home is to the right, which is 62% like it in a
+  downpour on the chalk downs. The left is 63% in one on the pine woods.
 - **A wrong spring need only differ from home.** On about 200 rivers, one is 98% or 99% like it.
 - **The four percents always add up to 100,** so a rounded one may lie outside those that it's mixed
   from. At the first fork of small river 101, both currents show 10% iron, and their mixture 11%.
@@ -93,6 +98,9 @@ These are **proved**, for any river whose numbers don't overflow. One that did w
 - No wrong spring has exactly the taste that she remembers.
 - When the game looks for a home, a stream passes if it leads by enough at each fork and no other
   spring is found with its taste. That the game never finds such a twin by mistake is only tested.
+- At a fork on the way home, whenever the prompt says to swim up the fuller current, the fuller card is
+  the homeward one. It says that just when both samples are from one weather, and she has had no hint
+  there. Which sample it asks her to taste again is only tested.
 - A salmon who always swims up the current with more likeness gets home, if at each fork she compares
   the two in the same weather. Two samples from different weather carry no such promise (see Limits).
 - If she also takes no hints and never drops back, she's never refused and never spent.

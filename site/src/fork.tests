@@ -1,6 +1,6 @@
 import test_tabs { BrowserTab, css, role, wait }
 import ./rules/watershed { Watershed }
-import ./steps { at_first_fork, prompt, swim, taste, wait_for }
+import ./steps { at_first_fork, drift_between, prompt, swim, taste, wait_for }
 
 with test_tabs
 
@@ -164,4 +164,48 @@ test "samples from two storms favor the wrong branch, so she's asked to taste ag
   taste(tab, "left")
   expect card(tab, "left") == "11%, 25%, 42%, 22%" and card(tab, "right") == "25%, 45%, 18%, 12%"
   expect prompt(tab) == "Which fills more of home's outlines? Swim up that one."
+}
+
+test "the prompt names each sample that isn't from the present weather, and she can still swim up" {
+  set_time_limit(4m)
+  tab = at_first_fork()
+  tab.resize(390, 700)
+  taste(tab, "left")
+  taste(tab, "right")
+  wait_for(tab, "A downpour on the chalk downs")
+  expect tab.texts(css(".likeness")) == ["64% like home", "36% like home"]
+  expect prompt(tab) == "The weather has changed. Taste the left again."
+  drift_between(tab)
+  wait_for(tab, "Clear skies")
+  expect prompt(tab) == "The weather has changed. Taste the right again."
+  wait_for(tab, "A downpour on the iron hills")
+  expect prompt(tab) == "The weather has changed. Taste both again."
+  tab.click("Swim up left")
+  expect prompt(tab) == "She swims on up the River Brora."
+  expect tab.texts(css(".strength strong")) == ["68"]
+}
+
+test "two samples from the same past weather get the usual prompt" {
+  set_time_limit(2m)
+  tab = at_first_fork()
+  tab.resize(390, 700)
+  taste(tab, "left")
+  taste(tab, "right")
+  drift_between(tab)
+  wait_for(tab, "A downpour on the chalk downs")
+  expect tab.texts(css(".tasted")) == ["Tasted under clear skies", "Tasted under clear skies"]
+  expect prompt(tab) == "Which fills more of home's outlines? Swim up that one."
+}
+
+test "off the way home she's asked to taste again just the same, until she takes a hint" {
+  set_time_limit(2m)
+  tab = at_first_fork()
+  tab.resize(390, 700)
+  swim(tab, ["Swim up right"])
+  taste(tab, "right")
+  taste(tab, "left")
+  wait_for(tab, "A downpour on the chalk downs")
+  expect prompt(tab) == "The weather has changed. Taste the right again."
+  tab.click("Hint")
+  expect prompt(tab) == "She lost the trace at the last fork."
 }

@@ -24,8 +24,8 @@ pub view Help() {
       </p>
       <p>
         "Rain can make the trace clearer or fainter, but never turns it the wrong way, so long as "
-        "both samples are from the same weather. If a fork is too close to call, wait for the weather "
-        "to change, and taste both again."
+        "both samples are from the same weather. When they aren't, you're told which to taste again. "
+        "If a fork is too close to call, wait for the weather to change, and taste both afresh."
       </p>
       <h2>"Her strength"</h2>
       <p>

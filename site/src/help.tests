@@ -79,6 +79,7 @@ test "the help explains samples and her strength, and opens at its top on a smal
   for words in [
     "as she last tasted it",
     "from the same weather",
+    "which to taste again",
     "costs 10",
     "A hint costs 8",
     "she's spent",

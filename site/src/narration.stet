@@ -1,26 +1,30 @@
 // The words that tell the player where she is, and what to do next.
 import ./rules/game { Place }
-import ./rules/journey { Journey, Refusal }
+import ./rules/journey { Journey, Refusal, is_fuller }
 import ./rules/river { Reach, Side }
 import ./rules/strength { hint_cost, least_cost }
-import ./rules/taste { likeness }
 import ./rules/weather { Weather }
 
 const swim_up_the_fuller = "Which fills more of home's outlines? Swim up that one."
 
-pub fn prompt(place: Place, trip: Journey) -> Text {
+pub fn prompt(place: Place, trip: Journey, now: Weather) -> Text {
   spec way_home = trip.quest.way_home
   claim (result == "This is the water. She is home.") == (place == :at_home)
 
   // On the way home, a player who does as told is never sent up the wrong branch.
   claim if result == swim_up_the_fuller and trip.turns.is_prefix_of(way_home) {
-    every now: Weather {
-      every side: Side {
-        is_fuller(trip, side, now) == (way_home.get(trip.turns.size) == side)
-      }
+    every side: Side {
+      is_fuller(trip, side, now) == (way_home.get(trip.turns.size) == side)
     }
   }
 
+  // Unless a hint takes its place, she's told that as soon as her samples are from one weather.
+  spec is_pair = trip.has_tasted(:left) and trip.tasted_in(:left) == trip.tasted_in(:right)
+  claim (result == swim_up_the_fuller)
+    == (place == :at_fork and not trip.has_asked_here() and is_pair)
+
+  proof journey.fuller_is_homeward(trip, :left, now)
+  proof journey.fuller_is_homeward(trip, :right, now)
   name = trip.reach().name
   match place {
     :at_sea => ""
@@ -30,18 +34,11 @@ pub fn prompt(place: Place, trip: Journey) -> Text {
       some(false) => "She lets the river carry her back."
     }
     :at_fork if trip.has_asked_here() => instinct(trip)
-    :at_fork => at_fork(trip.has_tasted(:left), trip.has_tasted(:right))
+    :at_fork => at_fork(trip.tasted_in(:left), trip.tasted_in(:right), now)
     :at_wrong_spring => "The {name} ends here, and it isn't home. {instinct(trip)}"
     :at_home => "This is the water. She is home."
     :spent => "She is spent, and sinks to rest in the {name}."
   }
-}
-
-// The sample on this side's card fills more of home's outlines than the one on the other's.
-spec fn is_fuller(trip: Journey, side: Side, now: Weather) -> Bool {
-  one = trip.sample(side, now) else return false
-  other = trip.sample(side.other(), now) else return false
-  likeness(one.taste, trip.quest.home.taste) > likeness(other.taste, trip.quest.home.taste)
 }
 
 fn instinct(trip: Journey) -> Text {
@@ -55,11 +52,17 @@ fn instinct(trip: Journey) -> Text {
   }
 }
 
-table at_fork(has_tasted_left: Bool, has_tasted_right: Bool) -> Str {
-  false | false => "Two waters meet. Drag, or hold ← and →, to drift across and taste each."
-  true  | false => "Now drift across to the right."
-  false | true  => "Now drift across to the left."
-  true  | true  => swim_up_the_fuller
+// This is given nothing but the weathers, so that it can't give the way home away.
+fn at_fork(left: Weather?, right: Weather?, now: Weather) -> Str {
+  match (left, right) {
+    (none, none) => "Two waters meet. Drag, or hold ← and →, to drift across and taste each."
+    (_, none) => "Now drift across to the right."
+    (none, _) => "Now drift across to the left."
+    _ if left == right => swim_up_the_fuller
+    _ if right == now => "The weather has changed. Taste the left again."
+    _ if left == now => "The weather has changed. Taste the right again."
+    else => "The weather has changed. Taste both again."
+  }
 }
 
 // `left` is her strength. At a fork that's enough for either branch, so only rain can refuse her

@@ -41,6 +41,15 @@ pub fn taste(tab: BrowserTab, side: Str) {
   wait(3s)
 }
 
+// She goes to the middle of the river, where she's in neither current.
+pub fn drift_between(tab: BrowserTab) {
+  water = tab.bounding_box(css(".underwater"))
+  tab.point_at(css(".underwater"), water.width / 2.0, 0.42 * water.height)
+  tab.click(css(".underwater"))
+  wait(2s)
+  expect tab.count(css(".here")) == 0
+}
+
 pub fn prompt(tab: BrowserTab) -> Text { tab.texts(css(".prompt")).join("") }
 
 pub fn time_shown(tab: BrowserTab) -> Text { tab.texts(css(".time strong")).join("") }

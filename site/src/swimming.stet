@@ -20,7 +20,7 @@ pub view Swimming() {
       if play.refusal is some(refusal) {
         {narration.reason(refusal, play.journey.strength)}
       } else {
-        {narration.prompt(play.place, play.journey)}
+        {narration.prompt(play.place, play.journey, play.sky)}
       }
     </p>
     <div class="gauges">

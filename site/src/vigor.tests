@@ -60,5 +60,6 @@ test "keys and buttons are refused alike, and the page says why for as long as i
 
   wait(3s)
   expect costs(tab) == "costs 16, costs 13, costs 8"
-  expect prompt(tab) == as_usual and strength_shown(tab) == "17"
+  expect prompt(tab) == "The weather has changed. Taste the right again."
+  expect strength_shown(tab) == "17"
 }

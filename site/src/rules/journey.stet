@@ -2,7 +2,7 @@
 import ./homing { Quest, is_more_like }
 import ./river { Reach, Side, reach_after, spring_after, stays_in }
 import ./strength { allowance, cost_of, least_cost }
-import ./taste { Flavor, Taste }
+import ./taste { Flavor, Taste, likeness }
 import ./weather { Weather }
 
 // She left a fork or a spring, in this weather, for the reach that these turns lead to.
@@ -165,6 +165,30 @@ pub fn Journey.sample(self, side: Side, now: Weather) -> Sample? {
   sky = try @tasted_in(side)
   branch = try @quest.river.follow(@turns + [side])
   Sample { taste: branch.taste(sky), other_sky: if sky == now { none } else { sky } }
+}
+
+// The sample on this side's card fills more of home's outlines than the one on the other's.
+pub spec fn is_fuller(trip: Journey, side: Side, now: Weather) -> Bool {
+  one = trip.sample(side, now) else return false
+  other = trip.sample(side.other(), now) else return false
+  likeness(one.taste, trip.quest.home.taste) > likeness(other.taste, trip.quest.home.taste)
+}
+
+// On the way home, of two samples from one weather, the fuller is the next turn.
+pub proof fn fuller_is_homeward(trip: Journey, side: Side, now: Weather) {
+  spec quest = trip.quest
+  spec is_pair = trip.has_tasted(:left) and trip.tasted_in(:left) == trip.tasted_in(:right)
+  claim if is_pair and trip.turns.is_prefix_of(quest.way_home) {
+    is_fuller(trip, side, now) == (quest.way_home.get(trip.turns.size) == side)
+  }
+
+  if trip.tasted_in(:left) is some(sky) and trip.turns.is_prefix_of(quest.way_home) {
+    river.one_more_turn(quest.river, trip.turns, side)
+    river.one_more_turn(quest.river, trip.turns, side.other())
+    homing.more_like_is_homeward(
+      quest.river, quest.way_home, quest.home, quest.margin, trip.turns.size, side, sky,
+    )
+  }
 }
 
 pub fn Journey.has_tried(self, side: Side) -> Bool {
