@@ -101,8 +101,8 @@ These are **proved**, for any river whose numbers don't overflow. One that did w
 - At a fork on the way home, whenever the prompt says to swim up the fuller current, the fuller card is
   the homeward one. It says that just when both samples are from one weather, and she has had no hint
   there. Which sample it asks her to taste again is only tested.
-- A salmon who always swims up the current with more likeness gets home, if at each fork she compares
-  the two in the same weather. Two samples from different weather carry no such promise (see Limits).
+- So a salmon who swims up the fuller card's current each time that she's told to gets home, whatever
+  her samples are and however the weather changes. So does one who goes by the water as it is now.
 - If she also takes no hints and never drops back, she's never refused and never spent.
 
 **Samples**

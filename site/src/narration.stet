@@ -1,6 +1,7 @@
 // The words that tell the player where she is, and what to do next.
-import ./rules/game { Place }
-import ./rules/journey { Journey, Refusal, is_fuller }
+import ./rules/game { Game, Place }
+import ./rules/homing
+import ./rules/journey { Journey, Refusal, is_fuller, turns_after }
 import ./rules/river { Reach, Side }
 import ./rules/strength { hint_cost, least_cost }
 import ./rules/weather { Weather }
@@ -90,4 +91,65 @@ pub fn flow(reach: Reach, sky: Weather) -> Text {
   total = "{reach.water(sky).flow.with_commas()} L/s"
   :fork(left, right) = reach.source else return total
   "{left.water(sky).flow.with_commas()} + {right.water(sky).flow.with_commas()} = {total}"
+}
+
+// Each of her moves was up the fuller card's current, while the prompt said to take that one.
+// `earlier` has her journey, and so her samples, as she set off on each. They can be any samples.
+spec fn has_done_as_told(trip: Journey, earlier: [Journey]) -> Bool {
+  earlier.size == trip.moves.size and every i, move in trip.moves {
+    move.is_upstream
+      and identical(earlier[i].quest, trip.quest)
+      and earlier[i].turns == turns_after(trip.moves, i)
+      and prompt(:at_fork, earlier[i], move.sky) == swim_up_the_fuller
+      and is_fuller(earlier[i], move.turns.last() else :left, move.sky)
+  }
+}
+
+// Such a salmon never leaves the way home, so the spring that she comes to is home. If she takes no
+// hints, she isn't spent first, and isn't refused the next current that she's told to take.
+pub proof fn the_cards_lead_home(run: Game, earlier: [Journey], side: Side, now: Weather) {
+  spec trip = run.journey
+  spec quest = trip.quest
+  spec count = trip.moves.size
+
+  require has_done_as_told(trip, earlier)
+
+  claim trip.turns == quest.way_home[..count] and run.place != :at_wrong_spring
+  claim if trip.hints() == 0 { run.place != :spent }
+  claim if trip.hints() == 0
+      and prompt(run.place, trip, now) == swim_up_the_fuller
+      and is_fuller(trip, side, now) {
+    not journey.is_beyond_her(trip, :swim_up(side), now)
+  }
+
+  the_cards_follow_taste(trip, earlier, count)
+  journey.taste_keeps_to_allowance(trip, count)
+  homeward = quest.way_home.get(count) else side
+  homing.more_like_is_homeward(
+    quest.river, quest.way_home, quest.home, quest.margin, count, homeward, now,
+  )
+  if trip.hints() == 0 { game.taste_is_enough(run, side, now) }
+}
+
+proof fn the_cards_follow_taste(trip: Journey, earlier: [Journey], count: Int) {
+  spec quest = trip.quest
+
+  require has_done_as_told(trip, earlier) and 0 <= count <= trip.moves.size
+
+  claim journey.has_followed_taste(trip, count)
+
+  if count > 0 {
+    the_cards_follow_taste(trip, earlier, count - 1)
+    journey.taste_keeps_to_allowance(trip, count - 1)
+    move = trip.moves[count - 1]
+    homing.more_like_is_homeward(
+      quest.river,
+      quest.way_home,
+      quest.home,
+      quest.margin,
+      count - 1,
+      move.turns.last() else :left,
+      move.sky,
+    )
+  }
 }
