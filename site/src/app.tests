@@ -138,8 +138,8 @@ test "the panels fit those windows with the reason for a refusal too" {
 }
 
 test "the panels fit those windows with samples from other weather too" {
-  set_time_limit(8m)
-  tab = at_first_fork(level: each("small", "great"))
+  set_time_limit(12m)
+  tab = at_first_fork(level: each("small", "great"), by_touch: each(false, true))
   tab.resize(390, 700)
   swim(tab, ["Swim up left", "Drop back", "Swim up right", "Drop back"])
   wait_for(tab, "A downpour on the chalk downs")
@@ -152,6 +152,15 @@ test "the panels fit those windows with samples from other weather too" {
   expect becomes_true(3s, () => tab.is_visible("Tasting…"))
   expect misfits(tab) == [] and tab.is_visible("Tasted in a downpour on the chalk downs")
   expect tab.is_visible("Tasting…")
+}
+
+test "on a touch screen, the panels fit those windows when a card names its weather" {
+  set_time_limit(4m)
+  tab = at_first_fork(by_touch: true)
+  taste(tab, "left")
+  taste(tab, "right")
+  wait_for(tab, "A downpour on the chalk downs")
+  expect misfits(tab) == [] and tab.is_visible("Tasted under clear skies")
 }
 
 test "in a window that's too small for the panels, they scroll" {

@@ -11,17 +11,19 @@
 //   RLRL   Forge Brook   649    36    12   33   19
 //   RLRR   Smoke Burn    620    45     2   25   28
 //   RR     Kite Burn     655    20    37   24   19
-import test_tabs { BrowserTab, becomes_true, css, open_tab, wait }
+import test_tabs { BrowserTab, becomes_true, css, open_blank_tab, wait }
 
-pub fn at_sea(level: Str = "small", number: Int = 1) -> BrowserTab {
-  tab = open_tab("/?river={number}&size={level}")
+pub fn at_sea(level: Str = "small", number: Int = 1, by_touch: Bool = false) -> BrowserTab {
+  tab = open_blank_tab()
+  if by_touch { tab.add_touch_screen() }
+  tab.visit("/?river={number}&size={level}")
   tab.set_frame_rate(2)
   wait(1s)
   tab
 }
 
-pub fn at_first_fork(level: Str = "small", number: Int = 1) -> BrowserTab {
-  tab = at_sea(level, number)
+pub fn at_first_fork(level: Str = "small", number: Int = 1, by_touch: Bool = false) -> BrowserTab {
+  tab = at_sea(level, number, by_touch)
   tab.click("Swim in from the sea")
   wait(8s)
   tab
