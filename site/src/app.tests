@@ -1,7 +1,9 @@
 import test_tabs { BoundingBox, BrowserTab, becomes_true, css, open_tab, wait }
 import ./color { rgb }
 import ./scene/camera { Camera }
-import ./steps { at_first_fork, prompt, swim, taste, wait_for, with_17_in_a_downpour }
+import ./steps {
+  at_first_fork, drift_between, prompt, swim, taste, wait_for, with_17_in_a_downpour,
+}
 
 with test_tabs
 
@@ -91,12 +93,11 @@ fn fits(tab: BrowserTab, width: F64, height: F64) -> Bool {
   parts = tab.bounding_boxes(css(".panel, .prompt"))
     + [BoundingBox { x: her.x - 20.0, y: her.y - 5.0, width: 40.0, height: 10.0 }]
   if has_overlap(parts) { return false }
-  if has_overlap(tab.bounding_boxes(css(".current :is(header, p, ul, button)"))) { return false }
-  if [".left", ".right", ".strength", ".time"].any(
-    panel => tab.overflows_horizontally(css(panel))
-  ) {
+  if has_overlap(tab.bounding_boxes(css(":is(.current, .mingled) :is(header, p, ul, button)"))) {
     return false
   }
+
+  if tab.overflows_horizontally(css(".current, .strength, .time")) { return false }
 
   tab.bounding_boxes(css(".panel, button")).all(box => {
     box.x >= 0.0 and box.y >= 0.0 and box.x + box.width <= width and box.y + box.height <= height
@@ -131,8 +132,8 @@ test "the panels fit each layout's tightest windows, and leave her in sight" {
 }
 
 test "the panels fit those windows with the reason for a refusal too" {
-  set_time_limit(5m)
-  tab = with_17_in_a_downpour()
+  set_time_limit(8m)
+  tab = with_17_in_a_downpour(by_touch: each(false, true))
   tab.click("Swim up left")
   expect misfits(tab) == [] and prompt(tab).starts_with("The Tarn Water costs 19")
 }
@@ -161,6 +162,69 @@ test "on a touch screen, the panels fit those windows when a card names its weat
   taste(tab, "right")
   wait_for(tab, "A downpour on the chalk downs")
   expect misfits(tab) == [] and tab.is_visible("Tasted under clear skies")
+}
+
+fn check_fit(tab: BrowserTab, said: Str) {
+  expect prompt(tab).starts_with(said) and misfits(tab) == []
+
+  // A small window is quicker to paint.
+  tab.resize(390, 700)
+}
+
+// These rivers have the longest names, and the great one's flows have the most digits.
+const wordiest_rivers = [("small", 2080), ("great", 2364)]
+
+fn check_fit_with_each_prompt(tab: BrowserTab) {
+  tab.resize(390, 700)
+  expect tab.texts(css(".left h2")) == ["River Findhorn"]
+  swim(tab, ["Swim up left", "Drop back", "Swim up right", "Drop back"])
+  wait_for(tab, "A downpour on the peat moors")
+  check_fit(tab, "Two waters meet.")
+  taste(tab, "left")
+  check_fit(tab, "Now drift across")
+  taste(tab, "right")
+  drift_between(tab)
+
+  // No weather has a longer name, and here both cards name their own.
+  wait_for(tab, "A downpour on the chalk downs")
+  check_fit(tab, "Which fills more")
+  taste(tab, "left")
+  check_fit(tab, "The weather has changed. Taste the right again.")
+  drift_between(tab)
+  wait_for(tab, "A downpour on the iron hills")
+  check_fit(tab, "The weather has changed. Taste both again.")
+  tab.click("Hint")
+  check_fit(tab, "Something older than memory")
+}
+
+test "with a mouse, the panels fit those windows whatever the prompt and the cards say" {
+  set_time_limit(15m)
+  (level, number) = each(wordiest_rivers)
+  check_fit_with_each_prompt(at_first_fork(level, number))
+}
+
+test "by touch, the panels fit those windows whatever the prompt and the cards say" {
+  set_time_limit(15m)
+  (level, number) = each(wordiest_rivers)
+  check_fit_with_each_prompt(at_first_fork(level, number, by_touch: true))
+}
+
+test "by mouse or by touch, the panels fit those windows at a wrong spring" {
+  set_time_limit(4m)
+  tab = at_first_fork(by_touch: each(false, true))
+  swim(tab, ["Swim up right", "Swim up right"])
+  wait_for(tab, "A downpour on the chalk downs")
+  check_fit(tab, "The Kite Burn ends here")
+}
+
+test "on a touch screen, every button is big enough for a finger in each of those windows" {
+  set_time_limit(2m)
+  tab = at_first_fork(by_touch: true)
+  for (width, height) in tightest_windows {
+    tab.resize(width, height)
+    buttons = tab.bounding_boxes(css("button"))
+    expect buttons.size == 7 and buttons.all(box => box.width >= 41.0 and box.height >= 44.0)
+  }
 }
 
 test "in a window that's too small for the panels, they scroll" {

@@ -68,8 +68,8 @@ pub fn swim_when_dry(tab: BrowserTab, buttons: [Str]) {
 }
 
 // She's at the first fork of great river 2024, in the downpour on the peat moors.
-pub fn with_17_in_a_downpour() -> BrowserTab {
-  tab = at_first_fork(level: "great", number: 2024)
+pub fn with_17_in_a_downpour(by_touch: Bool = false) -> BrowserTab {
+  tab = at_first_fork(level: "great", number: 2024, by_touch: by_touch)
 
   // It's a long swim, and a small window is quicker to paint.
   tab.resize(390, 700)
