@@ -168,8 +168,10 @@ now, and whether she's in a pool or a current. So these are **only tested**.
   its taste. Their pixels are checked at one fork, and only for which colors prevail on each side.
 - She moves without jumps and always reaches the pool that her turns lead to, and the keys, the
   pointer, touch and pausing work.
-- The panels fit, and leave the middle of the pool in sight, in 23 windows from 320 by 568 up, even
-  when a card names its weather. In a smaller one they may overlap, and can be scrolled.
+- The panels fit, and leave the middle of the pool in sight, in 23 windows from 320 by 568 up, by mouse
+  or by touch. That's measured with each kind of prompt, with the longest names, and when both cards
+  name their weather. By touch, their buttons are at least 44 pixels tall and 41 wide. In a smaller
+  window they may overlap, and can be scrolled.
 - Both endings' totals and sums, and the words of their lists, match the journey.
 - The map has every stream, striped with its own taste. That's read from the pixels of one small river
   and one great one, for stripes at least 2 pixels wide. On the small one, her trail goes up and down

@@ -106,6 +106,12 @@ dialog.help .row { position: sticky; bottom: 0; padding-block: 0.8rem 1.2rem; ba
   .mingled { width: 100% }
 }
 
+/* A touch screen's buttons are taller. The room for that comes out of the gaps, here and below. */
+@media (max-width: 62rem) and (pointer: coarse) {
+  .swimming { row-gap: 0.5rem; padding-bottom: 0.6rem }
+  .current, .mingled { row-gap: 0.4rem; padding-block: 0.55rem }
+}
+
 @media (max-width: 40rem), (max-height: 34rem), (max-width: 62rem) and (max-height: 56rem) {
   .swimming { gap: 0.4rem; padding: 0.5rem; font-size: 0.8rem }
   .swimming .panel { gap: 0.35rem; padding: 0.45rem 0.55rem }
@@ -116,6 +122,12 @@ dialog.help .row { position: sticky; bottom: 0; padding-block: 0.8rem 1.2rem; ba
   .current .badge { padding: 0 0.3em; font-size: 0.87em; line-height: 1.3 }
   .likeness { font-size: 0.9em }
   .prompt { padding: 0.3rem 0.8rem; font-size: 1.2em }
+
+  @media (pointer: coarse) {
+    .swimming { row-gap: 0.3rem; padding-block: 0.4rem }
+    .swimming .panel { row-gap: 0.2rem; padding-block: 0.25rem }
+    .sky p { line-height: 1.15 }
+  }
 }
 
 /* A narrow card has no room for icons. A narrower one has its likeness over its bars. */
