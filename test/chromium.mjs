@@ -129,6 +129,11 @@ class Tab {
     }, label);
   }
 
+  async hover(selector) {
+    const [box] = await this.boxes(selector);
+    await this.send("Input.dispatchMouseEvent", { type: "mouseMoved", x: box.x + 5, y: box.y + 5 });
+  }
+
   boxes(selector) {
     return this.run(selector => {
       return [...document.querySelectorAll(selector)].map(it => it.getBoundingClientRect().toJSON());
