@@ -11,6 +11,7 @@ one has been tried only in Chromium.
     stet run --watch    # serves it at http://127.0.0.1:8080, and needs Node 22.15 or later
     stet prove          # proves the claims
     stet test           # runs the tests, some of which need Chromium
+    stet test --scripts # also checks the high-contrast themes, in Chromium
 
 ## Playing
 
@@ -23,7 +24,8 @@ one has been tried only in Chromium.
 | Pause, and read the help | ? | The ? button |
 
 Each sample's bars lie over outlines of what she remembers. Its *likeness* is how much of those
-outlines it fills, from 0 to 100. A small river shows that number, and on the others you judge it.
+outlines it fills, from 0 to 100. A small river shows that number, and on the others you judge it. In a
+high-contrast theme the bars take the theme's colors, and what spills past an outline is striped.
 
 There's a storm each minute, over one kind of land. It swells the streams that drain that land, and so
 changes the taste of the water below them. At a wrong spring she's told how many forks back she went
@@ -172,6 +174,10 @@ now, and whether she's in a pool or a current. So these are **only tested**.
   or by touch. That's measured with each kind of prompt, with the longest names, and when both cards
   name their weather. By touch, their buttons are at least 44 pixels tall and 41 wide. In a smaller
   window they may overlap, and can be scrolled.
+- With forced colors, light or dark, the chosen size, the bars, the outlines, what spills past them, her
+  strength, the strip's four parts and her current's card can be told apart. On the first screen, at two
+  forks, in the help and in a spent ending, no word, icon or shape that usually shows is lost. That's
+  read from the pixels of Chromium's two emulated themes. The canvases keep their own colors.
 - Both endings' totals and sums, and the words of their lists, match the journey.
 - The map has every stream, striped with its own taste. That's read from the pixels of one small river
   and one great one, for stripes at least 2 pixels wide. On the small one, her trail goes up and down
@@ -188,7 +194,7 @@ Overflow, and any index that the compiler can't prove safe, are **checked at run
 
 ## The code
 
-It's all in site/src. rules/ has the water, the river, the choice of home, her strength and the game,
+It's all in site/src, but for the script in test/. rules/ has the water, the river, the choice of home, her strength and the game,
 with no vars or views: start at water.stet, river.stet, homing.stet and strength.stet. scene/ paints
 the underwater view, and chart/ the map. play.stet holds the game's state and the bests, controls.stet
 reads the input, and most of the rest are views.

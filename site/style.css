@@ -10,8 +10,12 @@
 main { min-height: 100dvh; isolation: isolate; background: #06222e }
 h1, h2 { margin: 0; font-family: var(--font-heading); font-weight: 400 }
 p { margin: 0 }
-button:not(.primary) { border-color: #fff3; background: #ffffff12 }
-button:not(.primary):enabled:hover { background: #ffffff29 }
+
+/* A high-contrast theme keeps a color's transparency, so there the buttons are left to the look. */
+@media (forced-colors: none) {
+  button:not(.primary) { border-color: #fff3; background: #ffffff12 }
+  button:not(.primary):enabled:hover { background: #ffffff29 }
+}
 
 .underwater { position: fixed; inset: 0; z-index: -1; width: 100%; height: 100%; touch-action: none }
 
@@ -88,6 +92,13 @@ dialog.help { width: 42rem; max-width: calc(100vw - 1.5rem); padding-bottom: 0; 
 
 /* The help may have to scroll. Its buttons stay in view, so that their focus doesn't skip its top. */
 dialog.help .row { position: sticky; bottom: 0; padding-block: 0.8rem 1.2rem; background: #082733 }
+
+/* A high-contrast theme drops shadows, and gives every border the same color. */
+@media (forced-colors: active) {
+  .panel, .prompt { background: Canvas }
+  .current.here { outline: 4px solid Highlight; outline-offset: -3px }
+  .here h2 { forced-color-adjust: none; background: Highlight; color: HighlightText; outline: 2px solid Highlight }
+}
 
 /* A small map has no room for the zoom buttons, so they go under it. */
 @container map (max-width: 34rem) {

@@ -36,3 +36,16 @@ b { color: var(--foreground); font-weight: 500; font-variant-numeric: tabular-nu
 }
 
 @media (prefers-reduced-motion: reduce) { .drop svg { animation: none } }
+
+/* A high-contrast theme would blank these. The bars take its colors, with stripes for what spills
+   past an outline. The strip keeps the flavors' own, edged in black, since chalk is nearly white. */
+@media (forced-colors: active) {
+  .track, .strip { forced-color-adjust: none }
+  .track { background: none; color: Highlight }
+  .remembered { background: none; color: CanvasText }
+  .track .sampled { opacity: 1; background: repeating-linear-gradient(90deg, currentcolor 0 2px, #0000 0 5px) }
+  .strip { gap: 2px; outline: 1px solid black; background: black }
+
+  /* Highlight can be translucent, and the stripes run on under this bar. */
+  .track .shared { background: linear-gradient(currentcolor, currentcolor) Canvas }
+}

@@ -15,11 +15,16 @@ header p { max-width: 32rem; margin: 0.7rem auto 0; font: italic clamp(1.05rem, 
 .panel { display: flex; flex-wrap: wrap; justify-content: center; gap: 1rem 2.5rem; padding: 1.1rem 1.4rem }
 section { display: grid; align-content: space-between; gap: 0.7rem; max-width: 24rem }
 .segmented { display: flex; width: 100%; background: #0005 }
-.segmented button { flex: 1; padding-inline: 0.4rem; border: 0; background: none; color: #a9c6cf }
-.segmented button[aria-pressed="true"] { background: #ffffff2e; color: white }
+.segmented button { flex: 1; padding-inline: 0.4rem; border: 0 }
 .about { min-height: 2lh; color: #cfe2e7 }
 footer { display: flex; flex-wrap: wrap; gap: 0.5rem }
 footer button { flex: auto; min-height: 2.6rem }
+
+/* In a high-contrast theme, the look marks the chosen size. */
+@media (forced-colors: none) {
+  .segmented button { background: none; color: #a9c6cf }
+  .segmented button[aria-pressed="true"] { background: #ffffff2e; color: white }
+}
 
 @media (max-width: 40rem), (max-height: 34rem) {
   .title { padding-block: 5dvh 0.8rem }
