@@ -2,7 +2,7 @@ import test_tabs { BrowserTab, css, wait }
 import ./rules/point { Point }
 import ./rules/watershed { Watershed }
 import ./steps {
-  at_ending_after_detour, at_first_fork, prompt, swim, swim_when_dry, time_shown, wait_for,
+  at_ending_after_detour, at_first_fork, at_sea, prompt, swim, swim_when_dry, time_shown, wait_for,
   with_17_in_a_downpour,
 }
 
@@ -116,4 +116,39 @@ test "the map has her trail on the streams that she swam, and on no others" {
 
   tab.click("Try a bigger river")
   expect tab.has_text(css(".about"), "has 20 streams")
+}
+
+fn check_opens_on_the_map(tab: BrowserTab, height: Int) {
+  map = tab.bounding_box(css(".chart"))
+  expect tab.bounding_box(css(".ending")).y == 0.0 and tab.is_focused(css("h1"))
+  expect map.y >= 0.0 and map.y + 0.8 * map.height <= F64(height)
+}
+
+test "the ending opens on the map, even after the last one was scrolled to its buttons" {
+  set_time_limit(5m)
+  tab = at_sea()
+  for (width, height) in [(667, 375), (568, 320), (760, 700)] {
+    tab.resize(width, height)
+    swim(tab, ["Swim in from the sea"])
+    wait(1s)
+    swim(tab, ["Swim up left", "Swim up right", "Swim up left"])
+    wait(6s)
+    check_opens_on_the_map(tab, height)
+    tab.click("Swim this one again")
+  }
+}
+
+// She's spent on small river 10, on a sideways phone, at the last fork of the way home.
+fn spent_just_below_home() -> BrowserTab {
+  tab = at_first_fork(number: 10)
+  tab.resize(667, 375)
+  for _ in 0..5 { swim_when_dry(tab, ["Swim up right", "Drop back"]) }
+  swim_when_dry(tab, ["Swim up left", "Swim up left"])
+  wait(6s)
+  tab
+}
+
+test "a spent salmon's ending opens on the map too" {
+  set_time_limit(4m)
+  check_opens_on_the_map(spent_just_below_home(), 375)
 }
