@@ -178,6 +178,8 @@ now, and whether she's in a pool or a current. So these are **only tested**.
   strength, the strip's four parts and her current's card can be told apart. On the first screen, at two
   forks, in the help and in a spent ending, no word, icon or shape that usually shows is lost. That's
   read from the pixels of Chromium's two emulated themes. The canvases keep their own colors.
+- Both endings open at their top, with four fifths of the map in sight, and the heading has the focus.
+  That's measured in three low windows at home, and in one when she's spent.
 - Both endings' totals and sums, and the words of their lists, match the journey.
 - The map has every stream, striped with its own taste. That's read from the pixels of one small river
   and one great one, for stripes at least 2 pixels wide. On the small one, her trail goes up and down

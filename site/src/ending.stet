@@ -36,7 +36,7 @@ pub view Ending() {
       if play.run.clutch() is some(clutch) {
         <Eggs clutch={clutch}/>
       } else {
-        <h1 tabindex="-1" autofocus>"Her strength gave out in the {play.journey.reach().name}"</h1>
+        <Heading>"Her strength gave out in the {play.journey.reach().name}"</Heading>
       }
       <Best/>
       <h2>"Home is the {@quest.home_stream().name}"</h2>
@@ -78,11 +78,16 @@ fn unfold(canvas: HTMLCanvasElement) {
   }
 }
 
+// In a low window this is below the map, and autofocus would scroll the map out of sight.
+view Heading(children: view()) {
+  <h1 tabindex="-1" on.mount={element.focus(prevent_scroll: true)}>children()</h1>
+}
+
 view Eggs(clutch: Clutch) {
   sign = if clutch.sum < 0 { "−" } else { "" }
 
   <header>
-    <h1 tabindex="-1" autofocus>"She laid {clutch.laid.with_commas()} eggs"</h1>
+    <Heading>"She laid {clutch.laid.with_commas()} eggs"</Heading>
     <p class="sum">
       "{eggs.usual.with_commas()} + {clutch.gained.with_commas()} − {clutch.lost.with_commas()} = "
       "{sign}{clutch.sum.abs().with_commas()}"
