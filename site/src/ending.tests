@@ -1,5 +1,6 @@
 import test_tabs { BrowserTab, css, wait }
 import ./rules/point { Point }
+import ./rules/river { Side }
 import ./rules/watershed { Watershed }
 import ./steps {
   at_ending_after_detour, at_first_fork, at_sea, prompt, swim, swim_when_dry, time_shown, wait_for,
@@ -138,17 +139,31 @@ test "the ending opens on the map, even after the last one was scrolled to its b
   }
 }
 
-// She's spent on small river 10, on a sideways phone, at the last fork of the way home.
-fn spent_just_below_home() -> BrowserTab {
-  tab = at_first_fork(number: 10)
+// Under clear skies she goes up one branch and back, and then takes these turns, which spend her.
+fn spend_her(tab: BrowserTab, wasted: Side, times: Int, turns: [Side]) {
   tab.resize(667, 375)
-  for _ in 0..5 { swim_when_dry(tab, ["Swim up right", "Drop back"]) }
-  swim_when_dry(tab, ["Swim up left", "Swim up left"])
+  for _ in 0..times { swim_when_dry(tab, ["Swim up {wasted.name}", "Drop back"]) }
+  for side in turns { swim_when_dry(tab, ["Swim up {side.name}"]) }
   wait(6s)
-  tab
 }
 
-test "a spent salmon's ending opens on the map too" {
+fn under_heading(tab: BrowserTab) -> Text { tab.texts(css("h1 + *")).join("") }
+
+test "spent in the stream that's called home, her ending opens on the map, and says how far it was" {
   set_time_limit(4m)
-  check_opens_on_the_map(spent_just_below_home(), 375)
+  tab = at_first_fork(number: 10)
+  spend_her(tab, :right, 5, [:left, :left])
+  check_opens_on_the_map(tab, 375)
+  expect tab.texts(css("h1, h2"))
+    == ["Her strength gave out in the Swan Brook", "Home is the Swan Brook"]
+  expect tab.texts(css(".ledger dd")).last() == "4"
+  expect under_heading(tab) == "She was on the way home, with 1 fork to go."
+}
+
+test "spent beside home's mark, but on another branch, she's told where she lost the trace" {
+  set_time_limit(5m)
+  tab = at_first_fork(level: "great", number: 9494)
+  spend_her(tab, :left, 7, [:left, :right, :left, :left, :left])
+  expect tab.texts(css(".ledger dd")).last() == "9"
+  expect under_heading(tab) == "She lost the trace 4 forks back."
 }
