@@ -167,3 +167,17 @@ test "spent beside home's mark, but on another branch, she's told where she lost
   expect tab.texts(css(".ledger dd")).last() == "9"
   expect under_heading(tab) == "She lost the trace 4 forks back."
 }
+
+// The way home on small river 10 is left, left and left, and she has the strength for seven swims.
+test "on the way home or off it, at a fork or a spring, a spent ending says where she stood" {
+  set_time_limit(10m)
+  turns: List<Side> =
+    each([:left], [:right], [:right, :left, :left], [:left, :left, :right], [:right, :left, :right])
+  tab = at_first_fork(number: 10)
+  spend_her(tab, :right, 7 - turns.size, turns)
+  expect under_heading(tab) == match turns.find(:right) {
+    none => "She was on the way home, with {3 - turns.size} forks to go."
+    some(wrong) if wrong == turns.size - 1 => "She lost the trace at the last fork."
+    some(wrong) => "She lost the trace {turns.size - wrong} forks back."
+  }
+}
