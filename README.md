@@ -59,6 +59,8 @@ same one. Only the bests are saved, and a reload starts again at sea.
   less than 10. That changes nothing. The page says why for six seconds, or until it's no longer so.
 - **Spent.** If she reaches any pool but home with less than 10, the clock stops, she can't be moved or
   steered, and the ending follows. Reaching home with 0 is a win.
+- **A spent ending says where she stood,** under its heading. On the way home, that's how many forks were
+  left, counting the one that she stopped at. Off it, it's what a hint or a wrong spring would say.
 - **Eggs.** At home she lays 3,000, plus 50 for each point of strength left, less 10 for each second of
   the ending's Time, and never fewer than 500.
 - **Time** is shown beside her strength, as the ending writes it. It stands still while the help is open.
@@ -137,6 +139,8 @@ These are **proved**, for any river whose numbers don't overflow. One that did w
 **The ending**
 
 - She lays eggs only at home, and as many as the sum above gives for her strength and her time.
+- A spent ending says that she was on the way home just when she was, and never that she is home. The
+  number of forks that it gives is only tested.
 - A river's best is the most eggs that have been recorded for it, and recording them touches no other
   river's. That her eggs are recorded when she gets home, and saved in the browser, is only tested.
 - The ending's list has each choice that she made, in order, with the right stream, verdict and cost,

@@ -14,7 +14,7 @@ figcaption { margin-top: 0.4rem; color: #a9c6cf; text-align: center }
 
 .story { display: grid; flex: 1 1 22rem; gap: 1.2rem; max-width: 34rem; padding-block: 1rem }
 h1 { font-size: 2.4rem; line-height: 1.1; outline: none }
-.sum { margin-top: 0.4rem; font: 1.25rem var(--font-heading) }
+header p { margin-top: 0.4rem; font: 1.25rem var(--font-heading) }
 h2 { margin-bottom: -0.9rem; font-size: 1.6rem }
 h3 { margin: 0 0 0.2rem; font: 1.2rem var(--font-heading) }
 .summary, dt, small { color: #a9c6cf }

@@ -36,7 +36,10 @@ pub view Ending() {
       if play.run.clutch() is some(clutch) {
         <Eggs clutch={clutch}/>
       } else {
-        <Heading>"Her strength gave out in the {play.journey.reach().name}"</Heading>
+        <header>
+          <Heading>"Her strength gave out in the {play.journey.reach().name}"</Heading>
+          <p>{narration.where_she_stood(play.journey)}</p>
+        </header>
       }
       <Best/>
       <h2>"Home is the {@quest.home_stream().name}"</h2>

@@ -53,6 +53,18 @@ fn instinct(trip: Journey) -> Text {
   }
 }
 
+// For a spent salmon's ending. The forks to go include the one that she stopped at.
+pub fn where_she_stood(trip: Journey) -> Text {
+  spec is_on_the_way =
+    trip.turns.is_prefix_of(trip.quest.way_home) and trip.turns != trip.quest.way_home
+  claim result.starts_with("She was on the way home") == is_on_the_way
+  claim (result == "She is home.") == (trip.turns == trip.quest.way_home)
+
+  :go(_) = journey.advise(trip.turns, trip.quest.way_home) else return instinct(trip)
+  forks = trip.quest.way_home.size - trip.turns.size
+  "She was on the way home, with {forks.with_noun("fork", "forks")} to go."
+}
+
 // This is given nothing but the weathers, so that it can't give the way home away.
 fn at_fork(left: Weather?, right: Weather?, now: Weather) -> Str {
   match (left, right) {
