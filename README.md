@@ -8,10 +8,10 @@ the whole watershed, with her wanderings on it.
 It's a web page that draws on a 2D canvas, written in Stet. Stet's pages are experimental, and this
 one has been tried only in Chromium.
 
-    stet run --watch    # serves it at http://127.0.0.1:8080, and needs Node 22.15 or later
-    stet prove          # proves the claims
-    stet test           # runs the tests, some of which need Chromium
-    stet test --scripts # also checks the high-contrast themes, in Chromium
+    stet run --watch       # serves it at http://127.0.0.1:8080, and needs Node 22.15 or later
+    stet prove             # proves the claims
+    stet test              # runs the tests, some of which need Chromium
+    stet test --scripts    # also checks the high-contrast themes, in Chromium
 
 ## Playing
 
@@ -103,11 +103,12 @@ These are **proved**, for any river whose numbers don't overflow. One that did w
 - When the game looks for a home, a stream passes if it leads by enough at each fork and no other
   spring is found with its taste. That the game never finds such a twin by mistake is only tested.
 - At a fork on the way home, whenever the prompt says to swim up the fuller current, the fuller card is
-  the homeward one. It says that just when both samples are from one weather, and she has had no hint
-  there. Which sample it asks her to taste again is only tested.
-- So a salmon who swims up the fuller card's current each time that she's told to gets home, whatever
-  her samples are and however the weather changes. So does one who goes by the water as it is now.
-- If she also takes no hints and never drops back, she's never refused and never spent.
+  the homeward one. It says that just when both samples are from one weather and she has had no hint
+  there. Which sample it asks for again, and that a refusal takes its place, are only tested.
+- So a salmon who moves only when the prompt says that, and up the fuller card's current, gets home,
+  whatever her samples are and however the weather changes. So does one who always swims up the
+  current that has more likeness in the present weather.
+- If either of them takes no hints, she's never refused and never spent.
 
 **Samples**
 
@@ -146,8 +147,8 @@ These are **proved**, for any river whose numbers don't overflow. One that did w
 - The ending's list has each choice that she made, in order, with the right stream, verdict and cost,
   and both likenesses in the weather of that moment.
 
-The proofs cover what the game works out, and not the words, figures and pictures that show it, or the
-keys and buttons. They don't cover how a river is made, or how her body moves. They also take the
+The proofs cover what the game works out, and not how the page shows it in words, figures and pictures,
+or the keys and buttons. They don't cover how a river is made, or how her body moves. They also take the
 code's word for each flavor's percent, how much rain swells a stream, what the time and the weather are
 now, and whether she's in a pool or a current. So these are **only tested**.
 
@@ -161,7 +162,8 @@ now, and whether she's in a pool or a current. So these are **only tested**.
   hand at one fork, and with a plain model at each stop of a detour on a small river and of a whole
   game on a great one, dry and in rain. After each event, the page's river is the one that she swims.
 - A card keeps its sample, names its weather and offers Taste as above, and its bars stay put as that
-  note comes. However she's steered, her samples are those that a plain model says.
+  note comes. However she's steered, her samples are those that a plain model says. The prompt on the
+  page goes by those same samples.
 - Time runs as she swims, stands still for the help, and ends as the ending's Time.
 - The page shows her strength and each cost, and says why a key or a button is refused. A fork that
   has given a hint gives it again for nothing. Any series of orders leaves her the strength that a
@@ -175,9 +177,9 @@ now, and whether she's in a pool or a current. So these are **only tested**.
 - She moves without jumps and always reaches the pool that her turns lead to, and the keys, the
   pointer, touch and pausing work.
 - The panels fit, and leave the middle of the pool in sight, in 23 windows from 320 by 568 up, by mouse
-  or by touch. That's measured with each kind of prompt, with the longest names, and when both cards
-  name their weather. By touch, their buttons are at least 44 pixels tall and 41 wide. In a smaller
-  window they may overlap, and can be scrolled.
+  or by touch. That's measured at a fork with each kind of prompt, with the longest names and when both
+  cards name their weather, and at a wrong spring. By touch, their buttons are at least 44 pixels tall
+  and 41 wide. In a smaller window the panels may overlap, and can be scrolled.
 - With forced colors, light or dark, the chosen size, the bars, the outlines, what spills past them, her
   strength, the strip's four parts and her current's card can be told apart. On the first screen, at two
   forks, in the help and in a spent ending, no word, icon or shape that usually shows is lost. That's
@@ -200,10 +202,12 @@ Overflow, and any index that the compiler can't prove safe, are **checked at run
 
 ## The code
 
-It's all in site/src, but for the script in test/. rules/ has the water, the river, the choice of home, her strength and the game,
+It's all in site/src. rules/ has the water, the river, the choice of home, her strength and the game,
 with no vars or views: start at water.stet, river.stet, homing.stet and strength.stet. scene/ paints
 the underwater view, and chart/ the map. play.stet holds the game's state and the bests, controls.stet
-reads the input, and most of the rest are views.
+reads the input, narration.stet has the prompt and its proofs, and most of the rest are views. A page
+test can't force colors, so test/contrast.mjs drives Chromium itself, found as `chromium` or by
+CHROME_PATH.
 
 It uses Stet's look, icons, dialog, shortcuts and extra/zoomable. It leaves out extra/data_table,
 since her choices are a story that's read in order, and toasts, since each prompt has to stay until
