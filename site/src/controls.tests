@@ -1,5 +1,5 @@
 import test_tabs { BrowserTab, css, wait }
-import ./steps { at_first_fork, at_sea, prompt }
+import ./steps { at_first_fork, at_sea, prompt, strength_shown, taste }
 
 with test_tabs
 
@@ -31,6 +31,33 @@ test "of two held arrows the later wins, until it's let go" {
   tab.key_up("right")
   wait(2s)
   expect current(tab) == "River Brora"
+}
+
+test "a key does nothing while Ctrl or Alt is down" {
+  set_time_limit(2m)
+  tab = at_first_fork()
+  for keys in ["ctrl+h", "alt+h"] { tab.press(keys) }
+  expect prompt(tab).starts_with("Two waters meet.") and strength_shown(tab) == "83"
+  taste(tab, "left")
+  for keys in ["ctrl+up", "alt+up"] { tab.press(keys) }
+  expect current(tab) == "River Brora" and strength_shown(tab) == "83"
+  tab.press("up")
+  expect prompt(tab) == "She swims on up the River Brora." and strength_shown(tab) == "73"
+}
+
+test "a held arrow is forgotten when the tab is hidden, and not otherwise" {
+  set_time_limit(2m)
+  tab = at_first_fork()
+  is_hidden = each(true, false)
+  tab.key_down("left")
+  if is_hidden {
+    tab.hide()
+    tab.show()
+  }
+
+  wait(3s)
+  expect tab.count(css(".current")) == 2
+  expect current(tab) == if is_hidden { "" } else { "River Brora" }
 }
 
 test "she follows a drag across the water, but not a pointer that has been let go" {

@@ -1,10 +1,10 @@
-import test_tabs { BrowserTab, css, wait }
+import test_tabs { BrowserTab, becomes_true, css, wait }
 import ./rules/point { Point }
 import ./rules/river { Side }
 import ./rules/watershed { Watershed }
 import ./steps {
-  at_ending_after_detour, at_first_fork, at_sea, prompt, swim, swim_when_dry, time_shown, wait_for,
-  with_17_in_a_downpour,
+  at_ending_after_detour, at_first_fork, at_sea, prompt, river_in_address, swim, swim_when_dry,
+  time_shown, wait_for, with_17_in_a_downpour,
 }
 
 with test_tabs
@@ -52,6 +52,40 @@ test "home with nothing left after 4:20, she lays 500 eggs" {
   expect tab.is_visible("4:20") and tab.texts(css(".ledger dd")) == ["83", "75", "8", "0"]
   expect tab.texts(css("h1")) == ["She laid 500 eggs"]
   expect tab.texts(css(".sum")) == ["3,000 + 0 − 2,600 = 400, but she never lays fewer than 500"]
+}
+
+test "home after ten minutes, her sum is below zero, and she still lays 500 eggs" {
+  set_time_limit(8m)
+  tab = at_first_fork()
+  tab.resize(390, 700)
+  swim_when_dry(tab, ["Swim up left", "Swim up right"])
+  expect becomes_true(10m, () => time_shown(tab) == "10:00")
+  swim(tab, ["Swim up left"])
+  wait(5s)
+  expect tab.texts(css(".totals dd")).last() == "10:05"
+  expect tab.texts(css(".ledger dd")).last() == "53"
+  expect tab.texts(css("h1")) == ["She laid 500 eggs"]
+  expect tab.texts(css(".sum"))
+    == ["3,000 + 2,650 − 6,050 = −400, but she never lays fewer than 500"]
+  expect tab.texts(css(".summary"))[0].ends_with("Her young will remember its taste.")
+}
+
+test "a long river's ending offers a bigger river, and a great one's offers another" {
+  set_time_limit(4m)
+  (level, number, offer, way_home) = each(
+    ("long", 417, "Try a bigger river", "right right right right right"),
+    ("great", 2024, "Try another river", "right right right left right right"),
+  )
+  tab = at_first_fork(level, number)
+  tab.resize(390, 700)
+  for side in way_home.words() { swim(tab, ["Swim up {side}"]) }
+  expect prompt(tab) == "This is the water. She is home."
+  wait(5s)
+  expect tab.texts(css(".story button")) == [offer, "Swim this one again"]
+  tab.click(offer)
+  expect tab.is_visible("Swim in from the sea") and tab.has_text(css(".about"), "has 34 streams")
+  next = river_in_address(tab, "great") else panic("the address is {tab.address()}")
+  expect next != number
 }
 
 fn color_on_great_map(tab: BrowserTab, at: Point) -> (Int, Int, Int) {

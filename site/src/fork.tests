@@ -1,6 +1,6 @@
 import test_tabs { BrowserTab, css, role, wait }
 import ./rules/watershed { Watershed }
-import ./steps { at_first_fork, drift_between, prompt, swim, taste, wait_for }
+import ./steps { at_first_fork, at_sea, drift_between, prompt, swim, taste, wait_for }
 
 with test_tabs
 
@@ -26,6 +26,16 @@ test "a current is unknown until she has drifted into it" {
   wait(3s)
   expect tab.texts(css(".right b")) == ["36%", "15%", "27%", "22%"]
   expect tab.texts(css(".likeness")) == ["64% like home", "37% like home"]
+}
+
+test "the prompt names the river as she swims in, and then the current that she hasn't tasted" {
+  set_time_limit(2m)
+  tab = at_sea()
+  tab.click("Swim in from the sea")
+  expect prompt(tab) == "The salt thins. She has found the mouth of the River Brora."
+  wait(8s)
+  taste(tab, "right")
+  expect prompt(tab) == "Now drift across to the left."
 }
 
 test "the bars are as long as the sample, the memory, and what those share" {

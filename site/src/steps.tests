@@ -54,7 +54,15 @@ pub fn drift_between(tab: BrowserTab) {
 
 pub fn prompt(tab: BrowserTab) -> Text { tab.texts(css(".prompt")).join("") }
 
+pub fn strength_shown(tab: BrowserTab) -> Text { tab.texts(css(".strength strong")).join("") }
+
 pub fn time_shown(tab: BrowserTab) -> Text { tab.texts(css(".time strong")).join("") }
+
+// The river's number, if the address names a river of this size.
+pub fn river_in_address(tab: BrowserTab, level: Str) -> Int? {
+  address = tab.address()
+  (try (try address.strip_prefix("/?river=")).strip_suffix("&size={level}")).to_int()
+}
 
 pub fn wait_for(tab: BrowserTab, sky: Str) { expect becomes_true(5m, () => tab.is_visible(sky)) }
 

@@ -5,7 +5,7 @@ import ./rules/river { Reach, Side }
 import ./rules/taste { Flavor }
 import ./rules/watershed { Watershed }
 import ./rules/weather { Rain, Weather }
-import ./steps { at_first_fork, prompt, swim, time_shown }
+import ./steps { at_first_fork, prompt, swim, time_shown, wait_for }
 
 with test_tabs
 
@@ -161,4 +161,13 @@ test "the time runs as she swims, stands still for the help, and ends as the end
   expect prompt(tab) == "This is the water. She is home." and time_shown(tab) == "1:24"
   wait(5s)
   expect tab.texts(css(".totals dd")).last() == "1:24"
+}
+
+test "in a wide window, the weather's panel says which streams run high, but only in rain" {
+  set_time_limit(2m)
+  tab = at_first_fork()
+  expect tab.texts(css(".sky :is(p, small)")) == ["Clear skies"]
+  wait_for(tab, "A downpour on the chalk downs")
+  expect tab.texts(css(".sky :is(p, small)"))
+    == ["A downpour on the chalk downs", "Streams rich in chalk run high."]
 }

@@ -1,5 +1,5 @@
 import test_tabs { css, open_tab, wait }
-import ./steps { at_first_fork, at_sea }
+import ./steps { at_first_fork, at_sea, river_in_address }
 
 with test_tabs
 
@@ -39,6 +39,22 @@ test "a river that was picked at random is in the address once she sets out" {
 test "an address that makes no sense still gives a river" {
   tab = open_tab(each("/?river=0&size=huge", "/?river=99999999999999999999999"))
   expect tab.has_text(css(".about"), "has 9 streams")
+}
+
+test "an address with an unknown size keeps its number, and gives a small river" {
+  tab = at_sea(level: "huge", number: 417)
+  expect tab.has_text(css(".about"), "The River Isla has 9 streams.")
+  expect tab.texts(css(".memory li")) == ["Peat 29%", "Chalk 57%", "Iron 7%", "Pine 7%"]
+  tab.click("Swim in from the sea")
+  expect tab.address() == "/?river=417&size=small"
+}
+
+test "an address with too high a number keeps its size, and gives a river that there is" {
+  tab = at_sea(level: "great", number: 10_000)
+  expect tab.has_text(css(".about"), "has 34 streams")
+  tab.click("Swim in from the sea")
+  number = river_in_address(tab, "great") else panic("the address is {tab.address()}")
+  expect 1 <= number <= 9999
 }
 
 test "on a long river, the player has to judge the likeness" {

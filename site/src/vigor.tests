@@ -1,9 +1,9 @@
 import test_tabs { BrowserTab, css, wait }
-import ./steps { at_first_fork, prompt, swim, wait_for, with_17_in_a_downpour }
+import ./steps {
+  at_first_fork, prompt, strength_shown, swim, swim_when_dry, wait_for, with_17_in_a_downpour,
+}
 
 with test_tabs
-
-fn strength_shown(tab: BrowserTab) -> Text { tab.texts(css(".strength strong")).join("") }
 
 // Those of the left branch, the right branch and the hint.
 fn costs(tab: BrowserTab) -> Text { tab.texts(css("button .cost")).join(", ") }
@@ -37,6 +37,19 @@ test "rain raises the costs of currents that she hasn't tasted" {
   wait(12s)
   swim(tab, ["Swim up right"])
   expect strength_shown(tab) == "119" and tab.is_visible("Showers on the peat moors")
+}
+
+test "her strength's bar keeps its usual color at 30, and takes its low one at 29" {
+  set_time_limit(8m)
+  (sky, remaining, is_low) =
+    each(("Rain on the chalk downs", "30", false), ("A downpour on the chalk downs", "29", true))
+  tab = at_first_fork()
+  tab.resize(390, 700)
+  for _ in 0..4 { swim_when_dry(tab, ["Swim up right", "Drop back"]) }
+  expect strength_shown(tab) == "43"
+  wait_for(tab, sky)
+  tab.click("Swim up left")
+  expect strength_shown(tab) == remaining and tab.is_visible(css(".low .bar")) == is_low
 }
 
 test "keys and buttons are refused alike, and the page says why for as long as it's so" {
