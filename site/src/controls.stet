@@ -41,7 +41,7 @@ pub fn press_key(event: KeyEvent) {
   match order {
     :swim_up => if play.current is some(side) { play.ascend(side) }
     :drop_back => play.drop_back()
-    :hint => play.ask_instinct()
+    :hint => play.take_hint()
     :help => show_help()
   }
 }

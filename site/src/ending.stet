@@ -123,7 +123,7 @@ view Totals() {
     <div>
       <dt>"Wrong turns"</dt><dd>"{logbook.wrong_turns(play.journey)}"</dd>
     </div>
-    <div><dt>"Hints"</dt><dd>"{play.journey.hints()}"</dd></div>
+    <div><dt>"Hints"</dt><dd>"{play.journey.hint_count()}"</dd></div>
     <div><dt>"Time"</dt><dd>{narration.time(play.seconds_swum)}</dd></div>
   </dl>
 }
@@ -135,9 +135,9 @@ view Spending() {
     <h3>"Her strength"</h3>
     <dl class="ledger">
       <div><dt>"Started with"</dt><dd>"{ledger.started_with}"</dd></div>
-      <div><dt>"On swimming"</dt><dd>"{ledger.swimming}"</dd></div>
-      <div><dt>"On hints"</dt><dd>"{ledger.hints}"</dd></div>
-      <div><dt>"Left"</dt><dd>"{ledger.left}"</dd></div>
+      <div><dt>"On swimming"</dt><dd>"{ledger.on_swimming}"</dd></div>
+      <div><dt>"On hints"</dt><dd>"{ledger.on_hints}"</dd></div>
+      <div><dt>"Left"</dt><dd>"{ledger.remaining}"</dd></div>
     </dl>
   </section>
 }

@@ -7,7 +7,7 @@ import ./rules/channel
 import ./rules/river { Reach, Side }
 import ./rules/strength
 import ./rules/taste { likeness }
-import ./vigor { Priced }
+import ./strength_views { Priced }
 
 pub view CurrentCard(side: Side, branch: Reach) {
   live sample = play.journey.sample(side, play.sky)
@@ -24,7 +24,7 @@ pub view CurrentCard(side: Side, branch: Reach) {
       if play.journey.has_tried(side) { <span class="badge">"Tried"</span> }
       <span class="flow-rate">"{branch.water(play.sky).flow.with_commas()} L/s"</span>
     </header>
-    if @other_sky is some(sky) { <p class="tasted">{narration.tasted_in(sky)}</p> }
+    if @other_sky is some(sky) { <p class="tasted">{narration.weather_note(sky)}</p> }
     <Comparison sample={@sample?.taste} memory={@memory}/>
     <footer>
       if play.world.level == :small and @sample is some(sample) {

@@ -22,7 +22,7 @@ pub fn prompt(place: Place, trip: Journey, now: Weather) -> Text {
   // Unless a hint takes its place, she's told that as soon as her samples are from one weather.
   spec is_pair = trip.has_tasted(:left) and trip.tasted_in(:left) == trip.tasted_in(:right)
   claim (result == swim_up_the_fuller)
-    == (place == :at_fork and not trip.has_asked_here() and is_pair)
+    == (place == :at_fork and not trip.has_hint_here() and is_pair)
 
   proof journey.fuller_is_homeward(trip, :left, now)
   proof journey.fuller_is_homeward(trip, :right, now)
@@ -34,15 +34,15 @@ pub fn prompt(place: Place, trip: Journey, now: Weather) -> Text {
       some(true) => "She swims on up the {name}."
       some(false) => "She lets the river carry her back."
     }
-    :at_fork if trip.has_asked_here() => instinct(trip)
+    :at_fork if trip.has_hint_here() => advice(trip)
     :at_fork => at_fork(trip.tasted_in(:left), trip.tasted_in(:right), now)
-    :at_wrong_spring => "The {name} ends here, and it isn't home. {instinct(trip)}"
+    :at_wrong_spring => "The {name} ends here, and it isn't home. {advice(trip)}"
     :at_home => "This is the water. She is home."
     :spent => "She is spent, and sinks to rest in the {name}."
   }
 }
 
-fn instinct(trip: Journey) -> Text {
+fn advice(trip: Journey) -> Text {
   claim (result == "She is home.") == (trip.turns == trip.quest.way_home)
 
   match journey.advise(trip.turns, trip.quest.way_home) {
@@ -60,7 +60,7 @@ pub fn where_she_stood(trip: Journey) -> Text {
   claim result.starts_with("She was on the way home") == is_on_the_way
   claim (result == "She is home.") == (trip.turns == trip.quest.way_home)
 
-  :go(_) = journey.advise(trip.turns, trip.quest.way_home) else return instinct(trip)
+  :go(_) = journey.advise(trip.turns, trip.quest.way_home) else return advice(trip)
   forks = trip.quest.way_home.size - trip.turns.size
   "She was on the way home, with {forks.with_noun("fork", "forks")} to go."
 }
@@ -78,25 +78,25 @@ fn at_fork(left: Weather?, right: Weather?, now: Weather) -> Str {
   }
 }
 
-// `left` is her strength. At a fork that's enough for either branch, so only rain can refuse her
-// one.
-pub fn reason(refusal: Refusal, left: Int) -> Text {
+// At a fork she has the strength for either branch, so only rain can refuse her one.
+pub fn reason(refusal: Refusal, remaining: Int) -> Text {
   match refusal {
     :too_strong(branch, cost) =>
-      "The {branch} costs {cost}, and she has only {left}. Wait out the rain."
+      "The {branch} costs {cost}, and she has only {remaining}. Wait out the rain."
     :too_weak_for_hint =>
-      "A hint would leave her {left - hint_cost}, and she needs {least_cost} to swim on."
+      "A hint would leave her {remaining - hint_cost}, and she needs {least_cost} to swim on."
   }
 }
 
 pub fn time(seconds: Int) -> Text { "{seconds / 60}:{(seconds % 60).zero_pad(2)}" }
 
-pub fn tasted_in(sky: Weather) -> Text {
+// For a card whose sample isn't from the present weather.
+pub fn weather_note(sky: Weather) -> Text {
   "Tasted {if sky == :dry { "under" } else { "in" }} {sky.label().lower_ascii()}"
 }
 
-expect tasted_in(:dry) == "Tasted under clear skies"
-expect tasted_in(:rain(:showers, :chalk)) == "Tasted in showers on the chalk downs"
+expect weather_note(:dry) == "Tasted under clear skies"
+expect weather_note(:rain(:showers, :chalk)) == "Tasted in showers on the chalk downs"
 
 // A reach's flow, with the sum that it comes from.
 pub fn flow(reach: Reach, sky: Weather) -> Text {
@@ -127,8 +127,8 @@ pub proof fn the_cards_lead_home(run: Game, earlier: [Journey], side: Side, now:
   require has_done_as_told(trip, earlier)
 
   claim trip.turns == quest.way_home[..count] and run.place != :at_wrong_spring
-  claim if trip.hints() == 0 { run.place != :spent }
-  claim if trip.hints() == 0
+  claim if trip.hint_count() == 0 { run.place != :spent }
+  claim if trip.hint_count() == 0
       and prompt(run.place, trip, now) == swim_up_the_fuller
       and is_fuller(trip, side, now) {
     not journey.is_beyond_her(trip, :swim_up(side), now)
@@ -140,7 +140,7 @@ pub proof fn the_cards_lead_home(run: Game, earlier: [Journey], side: Side, now:
   homing.more_like_is_homeward(
     quest.river, quest.way_home, quest.home, quest.margin, count, homeward, now,
   )
-  if trip.hints() == 0 { game.taste_is_enough(run, side, now) }
+  if trip.hint_count() == 0 { game.taste_is_enough(run, side, now) }
 }
 
 proof fn the_cards_follow_taste(trip: Journey, earlier: [Journey], count: Int) {

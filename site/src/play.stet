@@ -76,9 +76,9 @@ pub fn ascend(side: Side) {
   @run.ascend(side)
 }
 
-pub fn ask_instinct() {
+pub fn take_hint() {
   explain_if_refused(:hint)
-  @run.ask_instinct()
+  @run.take_hint()
 }
 
 pub fn drop_back() {

@@ -6,7 +6,7 @@ import ./fork { CurrentCard }
 import ./help { Help }
 import ./narration
 import ./play
-import ./vigor { Priced, Strength }
+import ./strength_views { Priced, Strength }
 
 pub view Swimming() {
   live reach = play.journey.reach()
@@ -26,7 +26,7 @@ pub view Swimming() {
     <div class="gauges">
       <Sky/>
       <div class="vitals">
-        <Strength left={play.journey.strength} started_with={play.journey.started_with}/>
+        <Strength remaining={play.journey.strength} started_with={play.journey.started_with}/>
         <Time/>
       </div>
     </div>
@@ -55,8 +55,8 @@ pub view Swimming() {
         <button
           aria-label="Hint"
           aria-describedby="cost-hint"
-          disabled={play.place != :at_fork or play.journey.has_asked_here()}
-          on.click={play.ask_instinct()}
+          disabled={play.place != :at_fork or play.journey.has_hint_here()}
+          on.click={play.take_hint()}
         >
           <Icon name={icons.sparkles}/>
           <Priced

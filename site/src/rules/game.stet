@@ -58,7 +58,7 @@ pub proof fn taste_is_enough(game: Game, side: Side, sky: Weather) {
   spec quest = trip.quest
   spec count = trip.moves.size
 
-  require trip.hints() == 0 and journey.has_followed_taste(trip, count)
+  require trip.hint_count() == 0 and journey.has_followed_taste(trip, count)
 
   claim game.place != :spent
   claim if is_more_like(quest.river, trip.turns, side, sky, quest.home.taste) {
@@ -135,16 +135,16 @@ pub fn Game.ascend(edit self, side: Side) {
   }
 }
 
-pub fn Game.ask_instinct(edit self) {
+pub fn Game.take_hint(edit self) {
   claim identical(@journey.tasted, old @journey.tasted)
   claim if old @place == :at_fork and old @refusal(:hint) is none {
-    @journey.has_asked_here()
+    @journey.has_hint_here()
       and @journey.strength == old @journey.strength - old @journey.hint_cost()
   } else {
     identical(self, old self)
   }
 
-  if @place == :at_fork { @journey.ask_instinct(@sky()) }
+  if @place == :at_fork { @journey.take_hint(@sky()) }
 }
 
 pub fn Game.can_drop_back(self) -> Bool {

@@ -181,13 +181,13 @@ fn go_back(edit game: Game) {
 test "she pays for a branch every time, and for a hint once at each fork" {
   var game = begin(1, :small)
   expect game.journey.strength == 83
-  game.ask_instinct()
+  game.take_hint()
   expect game.journey.strength == 75
   swim_up(edit game, :left)
   expect game.journey.strength == 65
   go_back(edit game)
-  game.ask_instinct()
-  expect game.journey.strength == 65 and game.journey.has_asked_here()
+  game.take_hint()
+  expect game.journey.strength == 65 and game.journey.has_hint_here()
   swim_up(edit game, :left)
   expect game.journey.strength == 55
 }
@@ -210,7 +210,7 @@ test "with 17 in a downpour, she's refused one branch and a hint, and is spent u
 
   for side in [Side.left, Side.right, Side.right] {
     swim_up(edit game, side)
-    game.ask_instinct()
+    game.take_hint()
     go_back(edit game)
   }
 
@@ -219,7 +219,7 @@ test "with 17 in a downpour, she's refused one branch and a hint, and is spent u
   expect game.refusal(:hint) == :too_weak_for_hint
   before = copy game
   game.ascend(:left)
-  game.ask_instinct()
+  game.take_hint()
   expect game == before and game.journey.strength == 17
   game.ascend(:right)
   expect game.place == :under_way and game.journey.strength == 3
@@ -228,7 +228,7 @@ test "with 17 in a downpour, she's refused one branch and a hint, and is spent u
 }
 
 // She's at the third fork on the way home of small river 1, and her last hint left her exactly 10.
-fn with_ten_left() -> Game {
+fn with_ten_remaining() -> Game {
   var game = begin(1, :small)
   swim_up(edit game, :left, sky: :rain(:downpour, :iron))
   for _ in 0..4 {
@@ -237,26 +237,26 @@ fn with_ten_left() -> Game {
   }
 
   swim_up(edit game, :right)
-  game.ask_instinct()
+  game.take_hint()
   expect game.place == :at_fork and game.journey.strength == 10 and game.refusal(:hint) is none
   game
 }
 
 test "reaching home with nothing left is a win" {
-  var game = with_ten_left()
+  var game = with_ten_remaining()
   swim_up(edit game, :left)
   expect game.place == :at_home and game.journey.strength == 0
 }
 
 test "once she's spent, the clock stops and nothing moves her" {
-  var game = with_ten_left()
+  var game = with_ten_remaining()
   swim_up(edit game, :right)
   (trip, seconds) = (copy game.journey, game.seconds)
   pass(edit game, 30)
   x = game.salmon.x
   game.drop_back()
   game.ascend(:left)
-  game.ask_instinct()
+  game.take_hint()
   game.steer(:held(:left))
   pass(edit game, 30)
   expect game.place == :spent and game.journey == trip and game.seconds == seconds
@@ -269,7 +269,7 @@ test "whatever she's told to do, her strength and her fate follow the plain mode
   orders: List<(Effort?, u8)>,
 ) {
   set_time_limit(2m)
-  var game = begin(number, level), left = game.journey.strength, hinted = Set<List<Side>>()
+  var game = begin(number, level), remaining = game.journey.strength, hinted = Set<List<Side>>()
   for (order, tenths) in orders {
     pass(edit game, Int(tenths))
     turns = copy game.journey.turns
@@ -278,26 +278,26 @@ test "whatever she's told to do, her strength and her fate follow the plain mode
       some(:swim_up(side)) => {
         if is_at_fork {
           cost = bucket.cost(game.journey.quest.river.at(turns + [side]), game.sky())
-          if cost <= left { left -= cost }
+          if cost <= remaining { remaining -= cost }
         }
 
         game.ascend(side)
       }
       some(:hint) => {
-        if is_at_fork and left >= 18 and not hinted.has(turns) {
-          left -= 8
+        if is_at_fork and remaining >= 18 and not hinted.has(turns) {
+          remaining -= 8
           hinted.add(turns)
         }
 
-        game.ask_instinct()
+        game.take_hint()
       }
       none => game.drop_back()
     }
 
     arrive(edit game)
-    expect game.journey.strength == left
+    expect game.journey.strength == remaining
     expect (game.place == :spent)
-      == (left < 10 and game.journey.turns != game.journey.quest.way_home)
+      == (remaining < 10 and game.journey.turns != game.journey.quest.way_home)
   }
 }
 

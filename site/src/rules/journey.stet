@@ -11,6 +11,7 @@ pub data Move { turns: List<Side>, is_upstream: Bool, sky: Weather, cost: Int }
 // A current as she last tasted it. `other_sky` is the weather then, unless it's the same as now.
 pub data Sample { taste: Taste, other_sky: Weather? }
 
+// What a hint tells her, and a wrong spring too.
 pub type Advice = go(Side) | go_back(forks: Int) | stay
 
 // The things that cost her strength, and why each may be refused.
@@ -25,7 +26,8 @@ pub type Journey {
   pub readonly moves: List<Move> = [],
   // The weather in which she last tasted each branch, by the turns that lead to it.
   pub readonly tasted: Map<List<Side>, Weather> = Map(),
-  advised: Set<List<Side>> = Set(),
+  // The forks where she has taken a hint, by the turns that lead to them.
+  hinted_at: Set<List<Side>> = Set(),
 }
   // She's in the river, and always has been.
   claim stays_in(@quest.river, @turns)
@@ -36,7 +38,7 @@ pub type Journey {
   // Her strength is never below 0, and is exactly what she started with, less what she has paid.
   claim @started_with == 10 + allowance(@quest, @quest.way_home.size)
   claim every move in @moves { is_paid_for(move, @quest.river) }
-  claim @strength == @started_with - @moves.sum(move => move.cost) - 8 * @advised.size
+  claim @strength == @started_with - @moves.sum(move => move.cost) - 8 * @hinted_at.size
   claim @strength >= 0
 
 spec fn is_paid_for(move: Move, whole_river: Reach) -> Bool {
@@ -73,7 +75,7 @@ pub fn Journey.reach(self) -> read Reach {
 }
 
 pub spec fn is_beyond_her(trip: Journey, effort: Effort, sky: Weather) -> Bool {
-  :swim_up(side) = effort else return not trip.has_asked_here() and trip.strength - 8 < 10
+  :swim_up(side) = effort else return not trip.has_hint_here() and trip.strength - 8 < 10
   branch = reach_after(trip.quest.river, trip.turns + [side]) else return false
   cost_of(branch, sky) > trip.strength
 }
@@ -87,7 +89,7 @@ pub fn Journey.refusal(self, effort: Effort, sky: Weather) -> Refusal? {
       cost = strength.cost(branch, sky)
       if cost > @strength { :too_strong(branch.name, cost) } else { none }
     }
-    :hint if @has_asked_here() or @strength - strength.hint_cost >= least_cost => none
+    :hint if @has_hint_here() or @strength - strength.hint_cost >= least_cost => none
     :hint => :too_weak_for_hint
   }
 }
@@ -196,27 +198,27 @@ pub fn Journey.has_tried(self, side: Side) -> Bool {
   @moves.any(move => move.turns == branch)
 }
 
-// Asking again in the same place is free, and doesn't count as another hint.
+// Taking it again in the same place is free, and doesn't count as another hint.
 pub fn Journey.hint_cost(self) -> Int {
-  claim result == if @has_asked_here() { 0 } else { 8 }
+  claim result == if @has_hint_here() { 0 } else { 8 }
 
-  if @has_asked_here() { 0 } else { strength.hint_cost }
+  if @has_hint_here() { 0 } else { strength.hint_cost }
 }
 
-pub fn Journey.ask_instinct(edit self, sky: Weather) {
+pub fn Journey.take_hint(edit self, sky: Weather) {
   claim if is_beyond_her(old self, :hint, sky) {
     identical(self, old self)
   } else {
-    @has_asked_here() and @strength == old @strength - old @hint_cost()
+    @has_hint_here() and @strength == old @strength - old @hint_cost()
   }
 
   if @refusal(:hint, sky) is not none { return }
   @strength -= @hint_cost()
-  @advised.add(@turns)
+  @hinted_at.add(@turns)
 }
 
-pub fn Journey.has_asked_here(self) -> Bool { @advised.has(@turns) }
-pub fn Journey.hints(self) -> Int { @advised.size }
+pub fn Journey.has_hint_here(self) -> Bool { @hinted_at.has(@turns) }
+pub fn Journey.hint_count(self) -> Int { @hinted_at.size }
 
 // Each of her first `count` moves was up the current that was then the more like home.
 pub spec fn has_followed_taste(trip: Journey, count: Int) -> Bool {

@@ -20,13 +20,13 @@ test "each fork remembers what she tasted and tried there" {
 
 test "asking twice at one fork is one hint" {
   var journey = Journey(small_quest())
-  journey.ask_instinct(:dry)
-  journey.ask_instinct(:dry)
+  journey.take_hint(:dry)
+  journey.take_hint(:dry)
   expect journey.ascend(:right, :dry)
-  expect journey.hints() == 1 and not journey.has_asked_here()
+  expect journey.hint_count() == 1 and not journey.has_hint_here()
 }
 
-test "instinct points on toward home, or back to the first wrong turn" {
+test "advice points on toward home, or back to the first wrong turn" {
   expect advise([:right], [:right, :left]) == :go(:left)
   expect advise([:left, :left, :right], [:right, :left]) == :go_back(3)
   expect advise([:right, :left], [:right, :left]) == :stay

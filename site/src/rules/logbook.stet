@@ -104,18 +104,18 @@ fn choice(move: Move, quest: Quest) -> Choice {
 }
 
 // Where her strength went.
-pub data Ledger { started_with: Int, swimming: Int, hints: Int, left: Int }
+pub data Ledger { started_with: Int, on_swimming: Int, on_hints: Int, remaining: Int }
 
 pub fn ledger(trip: Journey) -> Ledger {
-  claim result.started_with == trip.started_with and result.left == trip.strength
-  claim result.hints == 8 * trip.hints()
-  claim result.started_with - result.swimming - result.hints == result.left
+  claim result.started_with == trip.started_with and result.remaining == trip.strength
+  claim result.on_hints == 8 * trip.hint_count()
+  claim result.started_with - result.on_swimming - result.on_hints == result.remaining
 
   Ledger {
     started_with: trip.started_with,
-    swimming: trip.moves.sum(move => move.cost),
-    hints: strength.hint_cost * trip.hints(),
-    left: trip.strength,
+    on_swimming: trip.moves.sum(move => move.cost),
+    on_hints: strength.hint_cost * trip.hint_count(),
+    remaining: trip.strength,
   }
 }
 

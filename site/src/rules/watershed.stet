@@ -91,9 +91,8 @@ fn Ground.taste_at(edit self, place: Point) -> Taste {
   var parts = [0; 4]
   for land in @lands {
     distance = (land.center - place).length() / @radius
-    strength =
-      (-2.2 * distance * distance).exp() * (0.4 + @rng.float()) + 0.6 * @rng.float().powi(2)
-    parts[Int(land.flavor)] = 40 + (1000.0 * strength).to_int_clamped(0, 2000)
+    weight = (-2.2 * distance * distance).exp() * (0.4 + @rng.float()) + 0.6 * @rng.float().powi(2)
+    parts[Int(land.flavor)] = 40 + (1000.0 * weight).to_int_clamped(0, 2000)
   }
 
   taste.blend(parts[0], parts[1], parts[2], parts[3])

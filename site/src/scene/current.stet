@@ -19,7 +19,7 @@ pub data Current { taste: Taste, share: F64, source: Channel, joins: (Channel, S
 
 // Paints one row of ribbons. The rows move downstream, and `row` stays the same as `z` changes.
 pub fn Current.paint_row(self, brush: Brush, eye: Camera, row: F64, z: F64) {
-  opacity = @strength(z) * eye.presence(z)
+  opacity = @opacity(z) * eye.presence(z)
   if opacity < 0.02 { return }
   key = row + @source.mouth_x
   count = ribbons_in_a_row * @share + scatter(key, 0.0) - 0.5
@@ -53,7 +53,7 @@ fn flavor_of_ribbon(taste: Taste, number: F64) -> Flavor {
 
 // Midway along each reach, the ribbons of the fork above give way to those of the fork below. A
 // stream has no fork above, so its ribbons begin at its spring.
-fn Current.strength(self, z: F64) -> F64 {
+fn Current.opacity(self, z: F64) -> F64 {
   along = z - @source.start
   rising = if @source.branches is none { ramp(along, 37.0, 35.0) } else { ramp(along, 20.0, 10.0) }
   rising * ramp(along + channel.length, 10.0, 20.0)

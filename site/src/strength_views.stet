@@ -1,8 +1,8 @@
 // The ways in which her strength is shown.
 import ./rules/strength { least_cost }
 
-pub view Strength(left: Int, started_with: Int) {
-  <section class="panel strength" class.low={left < 3 * least_cost}>
+pub view Strength(remaining: Int, started_with: Int) {
+  <section class="panel strength" class.low={remaining < 3 * least_cost}>
     <span id="strength">"Strength"</span>
     <div
       class="bar"
@@ -10,11 +10,11 @@ pub view Strength(left: Int, started_with: Int) {
       aria-labelledby="strength"
       aria-valuemin="0"
       aria-valuemax={started_with}
-      aria-valuenow={left}
+      aria-valuenow={remaining}
     >
-      <div style.width="{100 * left / started_with}%"></div>
+      <div style.width="{100 * remaining / started_with}%"></div>
     </div>
-    <strong>"{left}"</strong>
+    <strong>"{remaining}"</strong>
   </section>
 }
 
