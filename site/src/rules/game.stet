@@ -1,7 +1,7 @@
 // One run up one river. This ties her journey to her body, and to the clock.
 import ./channel { Channel }
 import ./eggs { Clutch }
-import ./homing { Quest, is_more_like }
+import ./homing { Quest }
 import ./journey { Effort, Journey, Refusal, has_one_more_move, is_beyond_her, is_just_below }
 import ./river { Reach, Side, spring_after, stays_in }
 import ./strength { least_cost }
@@ -49,30 +49,6 @@ pub proof fn wrong_springs_taste_wrong(game: Game) {
   }
 
   river.two_ways_two_springs(quest.river, game.journey.turns, quest.way_home, quest.home.taste)
-}
-
-// A salmon who has taken no hints, and always swum up the current that's more like home, isn't
-// spent, and isn't refused the next such current in any weather.
-pub proof fn taste_is_enough(game: Game, side: Side, sky: Weather) {
-  spec trip = game.journey
-  spec quest = trip.quest
-  spec count = trip.moves.size
-
-  require trip.hint_count() == 0 and journey.has_followed_taste(trip, count)
-
-  claim game.place != :spent
-  claim if is_more_like(quest.river, trip.turns, side, sky, quest.home.taste) {
-    not is_beyond_her(trip, :swim_up(side), sky)
-  }
-
-  journey.taste_keeps_to_allowance(trip, count)
-  homing.more_like_is_homeward(
-    quest.river, quest.way_home, quest.home, quest.margin, count, side, sky,
-  )
-  strength.allowance_grows(quest, count, quest.way_home.size)
-  if count < quest.way_home.size {
-    strength.allowance_grows(quest, count + 1, quest.way_home.size)
-  }
 }
 
 // In any pool, unless she's home or spent, she can drop back, or swim up once the sky clears.

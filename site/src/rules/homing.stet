@@ -1,5 +1,5 @@
 // Which streams may be home. A Quest can only be made here, so no game has an unfair one.
-import ./river { Reach, Side, Spring, branch_of, flow_of, reach_after, shown_of, spring_after }
+import ./river { Reach, Side, Spring, flow_of, shown_of, spring_after }
 import ./taste { Taste, likeness }
 import ./weather { Weather, flow_in }
 
@@ -24,7 +24,7 @@ pub type Quest {
 pub fn Quest.home_stream(self) -> read Reach { @river.at(@way_home) }
 
 // These turns end at `home`, and its trace can be told apart at each fork, in every weather.
-spec fn is_traceable(reach: Reach, turns: [Side], home: Spring, margin: Margin) -> Bool {
+pub spec fn is_traceable(reach: Reach, turns: [Side], home: Spring, margin: Margin) -> Bool {
   match reach.source {
     :spring(spring) => turns.is_empty() and spring == home
     :fork(left, right) => {
@@ -122,80 +122,4 @@ fn stands_out_in(
   lead = likeness(homeward.taste(sky), home.taste) - likeness(other.taste(sky), home.taste)
   trace = sky.swollen(home.dry_flow, home.taste)
   lead >= margin and 100 * trace >= faintest_trace * homeward.water(sky).flow
-}
-
-// The turns that a salmon takes who knows only her memory, and always picks the current that's more
-// like it. `skies` has the weather that she meets at each fork, and it's dry once they run out.
-spec fn by_taste(reach: Reach, memory: Taste, skies: [Weather]) -> [Side] {
-  :fork(left, right) = reach.source else return []
-  sky = skies.first() else :dry
-  later = skies[min(1, skies.size)..]
-  if resemblance(left, sky, memory) > resemblance(right, sky, memory) {
-    [Side.left] + by_taste(left, memory, later)
-  } else {
-    [Side.right] + by_taste(right, memory, later)
-  }
-}
-
-// A player who reads the water correctly is never led astray, however the weather changes.
-pub proof fn taste_leads_home(quest: Quest, skies: [Weather]) {
-  claim by_taste(quest.river, quest.home.taste, skies) == quest.way_home
-
-  follows_the_trace(quest.river, quest.way_home, quest.home, quest.margin, skies)
-}
-
-proof fn follows_the_trace(
-  reach: Reach,
-  turns: [Side],
-  home: Spring,
-  margin: Margin,
-  skies: [Weather],
-) {
-  require is_traceable(reach, turns, home, margin)
-  claim by_taste(reach, home.taste, skies) == turns
-
-  if reach.source is :fork(left, right) {
-    later = skies[min(1, skies.size)..]
-    if turns[0] == :left {
-      follows_the_trace(left, turns[1..], home, margin, later)
-    } else {
-      follows_the_trace(right, turns[1..], home, margin, later)
-    }
-  }
-}
-
-// At the fork that these turns lead to, the current on this side is the more like her memory.
-pub spec fn is_more_like(
-  reach: Reach,
-  turns: [Side],
-  side: Side,
-  sky: Weather,
-  memory: Taste,
-) -> Bool {
-  below = reach_after(reach, turns) else return false
-  one = branch_of(below, side) else return false
-  other = branch_of(below, side.other()) else return false
-  resemblance(one, sky, memory) > resemblance(other, sky, memory)
-}
-
-// After `count` turns of the way home, that current is the next turn.
-pub proof fn more_like_is_homeward(
-  reach: Reach,
-  turns: [Side],
-  home: Spring,
-  margin: Margin,
-  count: Int,
-  side: Side,
-  sky: Weather,
-) {
-  require is_traceable(reach, turns, home, margin) and 0 <= count <= turns.size
-  claim is_more_like(reach, turns[..count], side, sky, home.taste) == (turns.get(count) == side)
-
-  if reach.source is :fork(left, right) and count > 0 {
-    if turns[0] == :left {
-      more_like_is_homeward(left, turns[1..], home, margin, count - 1, side, sky)
-    } else {
-      more_like_is_homeward(right, turns[1..], home, margin, count - 1, side, sky)
-    }
-  }
 }

@@ -1,8 +1,8 @@
 // Where she has been and what she has learned, a fork at a time.
-import ./homing { Quest, is_more_like }
+import ./homing { Quest }
 import ./river { Reach, Side, reach_after, spring_after, stays_in }
 import ./strength { allowance, cost_of, least_cost }
-import ./taste { Flavor, Taste, likeness }
+import ./taste { Flavor, Taste }
 import ./weather { Weather }
 
 // She left a fork or a spring, in this weather, for the reach that these turns lead to.
@@ -147,6 +147,11 @@ pub fn Journey.taste(edit self, side: Side, sky: Weather) {
 pub fn Journey.tasted_in(self, side: Side) -> Weather? { @tasted.get(@turns + [side]) }
 pub fn Journey.has_tasted(self, side: Side) -> Bool { @tasted_in(side) is not none }
 
+// She has tasted both currents at this fork, and in the same weather.
+pub spec fn has_pair_of_samples(trip: Journey) -> Bool {
+  trip.has_tasted(:left) and trip.tasted_in(:left) == trip.tasted_in(:right)
+}
+
 pub fn Journey.sample(self, side: Side, now: Weather) -> Sample? {
   spec current = reach_after(@quest.river, @turns + [side])
   spec then = @tasted.get(@turns + [side])
@@ -167,30 +172,6 @@ pub fn Journey.sample(self, side: Side, now: Weather) -> Sample? {
   sky = try @tasted_in(side)
   branch = try @quest.river.follow(@turns + [side])
   Sample { taste: branch.taste(sky), other_sky: if sky == now { none } else { sky } }
-}
-
-// The sample on this side's card fills more of home's outlines than the one on the other's.
-pub spec fn is_fuller(trip: Journey, side: Side, now: Weather) -> Bool {
-  one = trip.sample(side, now) else return false
-  other = trip.sample(side.other(), now) else return false
-  likeness(one.taste, trip.quest.home.taste) > likeness(other.taste, trip.quest.home.taste)
-}
-
-// On the way home, of two samples from one weather, the fuller is the next turn.
-pub proof fn fuller_is_homeward(trip: Journey, side: Side, now: Weather) {
-  spec quest = trip.quest
-  spec is_pair = trip.has_tasted(:left) and trip.tasted_in(:left) == trip.tasted_in(:right)
-  claim if is_pair and trip.turns.is_prefix_of(quest.way_home) {
-    is_fuller(trip, side, now) == (quest.way_home.get(trip.turns.size) == side)
-  }
-
-  if trip.tasted_in(:left) is some(sky) and trip.turns.is_prefix_of(quest.way_home) {
-    river.one_more_turn(quest.river, trip.turns, side)
-    river.one_more_turn(quest.river, trip.turns, side.other())
-    homing.more_like_is_homeward(
-      quest.river, quest.way_home, quest.home, quest.margin, trip.turns.size, side, sky,
-    )
-  }
 }
 
 pub fn Journey.has_tried(self, side: Side) -> Bool {
@@ -219,48 +200,6 @@ pub fn Journey.take_hint(edit self, sky: Weather) {
 
 pub fn Journey.has_hint_here(self) -> Bool { @hinted_at.has(@turns) }
 pub fn Journey.hint_count(self) -> Int { @hinted_at.size }
-
-// Each of her first `count` moves was up the current that was then the more like home.
-pub spec fn has_followed_taste(trip: Journey, count: Int) -> Bool {
-  every i, move in trip.moves {
-    if i < count {
-      side = move.turns.last() else :left
-      move.is_upstream
-        and is_more_like(
-          trip.quest.river,
-          turns_after(trip.moves, i),
-          side,
-          move.sky,
-          trip.quest.home.taste,
-        )
-    }
-  }
-}
-
-// Those moves kept to the way home, and cost no more than was allowed for them.
-pub proof fn taste_keeps_to_allowance(trip: Journey, count: Int) {
-  spec quest = trip.quest
-
-  require 0 <= count <= trip.moves.size and has_followed_taste(trip, count)
-
-  claim count <= quest.way_home.size and turns_after(trip.moves, count) == quest.way_home[..count]
-  claim trip.moves[..count].sum(move => move.cost) <= allowance(quest, count)
-
-  if count > 0 {
-    taste_keeps_to_allowance(trip, count - 1)
-    move = trip.moves[count - 1]
-    side = move.turns[count - 1]
-    homing.more_like_is_homeward(
-      quest.river,
-      quest.way_home,
-      quest.home,
-      quest.margin,
-      count - 1,
-      side,
-      move.sky,
-    )
-  }
-}
 
 // What she should do next to get home from the end of these turns.
 pub fn advise(turns: [Side], way_home: [Side]) -> Advice {

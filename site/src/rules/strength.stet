@@ -51,16 +51,6 @@ pub spec fn allowance(quest: Quest, count: Int) -> Int {
   allowance(quest, count - 1) + highest_cost_of(branch)
 }
 
-pub proof fn allowance_grows(quest: Quest, fewer: Int, more: Int) {
-  require 0 <= fewer <= more <= quest.way_home.size
-  claim allowance(quest, fewer) <= allowance(quest, more)
-
-  if fewer < more {
-    river.first_turns_stay_in(quest.river, quest.way_home, more)
-    allowance_grows(quest, fewer, more - 1)
-  }
-}
-
 pub fn at_start(quest: Quest) -> Int {
   claim result == 10 + allowance(quest, quest.way_home.size) and result >= 10
 
