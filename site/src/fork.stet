@@ -3,9 +3,9 @@ import icons { Icon }
 import ./blends { Comparison }
 import ./narration
 import ./play
-import ./rules/channel
 import ./rules/river { Reach, Side }
 import ./rules/strength
+import ./rules/swimmer
 import ./rules/taste { likeness }
 import ./strength_views { Priced }
 
@@ -32,10 +32,7 @@ pub view CurrentCard(side: Side, branch: Reach) {
         <p class="likeness">"{likeness(sample.taste, @memory)}% like home"</p>
       }
       if @sample is none or @other_sky is not none {
-        <button
-          aria-label="Taste {side.name}"
-          on.click={play.steer(:toward(0.45 * channel.sign(side)))}
-        >
+        <button aria-label="Taste {side.name}" on.click={play.steer(swimmer.into_current(side))}>
           <Icon name={icons.droplet}/>
           if play.current == side { "Tasting…" } else { "Taste" }
         </button>

@@ -1,7 +1,7 @@
 // The shape of a reach under water, in meters. x runs to her right, and z runs upstream. Every
 // reach takes the same short swim, however long it is on the map.
 import ./easing { between, ramp }
-import ./river { Reach, Side }
+import ./river { Reach, Side, stays_in }
 
 pub const length = 40.0
 
@@ -19,9 +19,35 @@ pub data Channel { start: F64, mouth_x: F64, head_x: F64, width: F64, branches: 
 
 pub fn from_the_sea(reach: Reach) -> Channel { shaped_for(reach, 0.0, 0.0, 0.0) }
 
-pub fn Channel.branch(self, side: Side, reach: Reach) -> Channel {
+fn Channel.branch(self, side: Side, reach: Reach) -> Channel {
   mouth_x = @head_x + sign(side) * (divider + width_of(reach) / 2.0)
   shaped_for(reach, @start + length, mouth_x, mouth_x + sign(side) * 7.0)
+}
+
+// The channel of the reach that these turns lead to.
+pub fn channel_at(whole_river: Reach, turns: [Side]) -> Channel {
+  proved require stays_in(whole_river, turns)
+
+  var found = from_the_sea(whole_river)
+  for i, turn in turns {
+    proof river.first_turns_stay_in(whole_river, turns, i + 1)
+    found = found.branch(turn, whole_river.at(turns[..i + 1]))
+  }
+
+  found
+}
+
+// The two reaches that she's swimming between. `side` is the upper one's side of the fork.
+pub data Passage { lower: Channel, upper: Channel, side: Side, is_upstream: Bool }
+
+// The passage through the last of these turns.
+pub fn passage_into(whole_river: Reach, turns: [Side], is_upstream: Bool) -> Passage {
+  proved require stays_in(whole_river, turns) and not turns.is_empty()
+
+  last = turns.size - 1
+  proof river.first_turns_stay_in(whole_river, turns, last)
+  (lower, upper) = (channel_at(whole_river, turns[..last]), channel_at(whole_river, turns))
+  Passage { lower, upper, side: turns[last], is_upstream }
 }
 
 pub table sign(side: Side) -> F64 {

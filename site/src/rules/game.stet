@@ -1,11 +1,11 @@
 // One run up one river. This ties her journey to her body, and to the clock.
-import ./channel { Channel }
+import ./channel { Passage, passage_into }
 import ./eggs { Clutch }
 import ./homing { Quest }
 import ./journey { Effort, Journey, Refusal, has_one_more_move, is_beyond_her, is_just_below }
-import ./river { Reach, Side, spring_after, stays_in }
+import ./river { Side, spring_after, stays_in }
 import ./strength { least_cost }
-import ./swimmer { Passage, Steering, Swimmer }
+import ./swimmer { Steering, Swimmer }
 import ./weather { Weather }
 
 // She has to stay in a current for this long to taste it.
@@ -154,28 +154,6 @@ pub fn Game.drop_back(edit self) {
 fn Game.set_off(edit self, passage: Passage) {
   @salmon.set_off(passage)
   @seconds_in_current = 0.0
-}
-
-// The passage through the last of these turns.
-fn passage_into(whole_river: Reach, turns: [Side], is_upstream: Bool = true) -> Passage {
-  proved require stays_in(whole_river, turns) and not turns.is_empty()
-
-  last = turns.size - 1
-  proof river.first_turns_stay_in(whole_river, turns, last)
-  (lower, upper) = (channel_at(whole_river, turns[..last]), channel_at(whole_river, turns))
-  Passage { lower, upper, side: turns[last], is_upstream }
-}
-
-pub fn channel_at(whole_river: Reach, turns: [Side]) -> Channel {
-  proved require stays_in(whole_river, turns)
-
-  var found = channel.from_the_sea(whole_river)
-  for i, turn in turns {
-    proof river.first_turns_stay_in(whole_river, turns, i + 1)
-    found = found.branch(turn, whole_river.at(turns[..i + 1]))
-  }
-
-  found
 }
 
 pub fn Game.advance(edit self, seconds: F64) {

@@ -93,7 +93,7 @@ test "however she's steered, she moves without jumps and reaches a pool" (
   }
 
   pass(edit game, 200)
-  banks = channel_at(quest.river, game.journey.turns).banks(game.salmon.z)
+  banks = channel.channel_at(quest.river, game.journey.turns).banks(game.salmon.z)
   expect game.place != :under_way and banks.left < game.salmon.x < banks.right
 
   // It's the pool that her turns lead to. Each reach is 40 meters long, with its pool at 33.
@@ -302,7 +302,7 @@ test "whatever she's told to do, her strength and her fate follow the plain mode
 }
 
 fn drift_into(edit game: Game, side: Side) {
-  game.steer(:toward(0.45 * channel.sign(side)))
+  game.steer(swimmer.into_current(side))
   while game.salmon.current() != side { game.advance(0.1) }
 }
 

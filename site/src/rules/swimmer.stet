@@ -1,7 +1,7 @@
 // How her body moves. She swims by herself from one pool to the next, and the player steers her
 // from side to side.
 import math { pi, tau }
-import ./channel { Channel, Lane }
+import ./channel { Channel, Lane, Passage }
 import ./easing { approach, between }
 import ./river { Side }
 
@@ -17,8 +17,9 @@ const seam = 0.7
 // `toward` is a place across the river, from -1 at the left bank to 1 at the right.
 pub type Steering = free | held(Side) | toward(F64)
 
-// The two reaches that she's swimming between. `side` is the upper one's side of the fork.
-pub data Passage { lower: Channel, upper: Channel, side: Side, is_upstream: Bool }
+// Where she goes to taste a current. That's a little under half way to its bank, which is well
+// clear of the seam, even if the branch is a narrow one.
+pub fn into_current(side: Side) -> Steering { :toward(0.45 * channel.sign(side)) }
 
 pub type Swimmer {
   pub readonly x: F64 = 0.0,

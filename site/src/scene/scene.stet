@@ -1,9 +1,9 @@
 // Paints the underwater view, from the farthest slice of the river to the nearest.
 import ../brush { Brush }
 import ../color { Color, rgb }
-import ../rules/channel { Channel }
+import ../rules/channel { Channel, channel_at }
 import ../rules/easing { approach, ramp }
-import ../rules/game { Game, Place, channel_at }
+import ../rules/game { Game, Place }
 import ../rules/river
 import ../rules/weather { Rain, Weather }
 import ./camera { Camera }

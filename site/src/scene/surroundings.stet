@@ -1,6 +1,5 @@
 // The part of the river that can be seen from one place.
-import ../rules/channel { Channel }
-import ../rules/game { channel_at }
+import ../rules/channel { Channel, channel_at }
 import ../rules/river { Reach, Side, stays_in }
 import ../rules/weather { Weather }
 import ./current { Current }
