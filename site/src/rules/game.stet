@@ -157,46 +157,64 @@ fn Game.set_off(edit self, passage: Passage) {
 }
 
 pub fn Game.advance(edit self, seconds: F64) {
-  // Time makes no choices for her, and takes none of her strength.
-  claim @journey.strength == old @journey.strength
-  claim identical(@journey.quest, old @journey.quest) and @journey.moves == old @journey.moves
-  claim if old @place != :under_way { @place == old @place }
+  claim makes_no_choices(self, old self)
+  claim keeps_time(self, old self, seconds)
+  claim learns_where_she_is(self, old self)
+  claim tastes_only_her_current(self, old self)
+  claim tastes_once_she_has_stayed(self, old self, seconds)
 
-  // The clock runs, and so the weather changes, until she's home or spent.
-  claim if old @place is :at_sea | :at_home | :spent {
-    identical(@seconds, old @seconds)
+  match @place {
+    :at_sea => @salmon.idle(seconds)
+    :at_home => @salmon.swim(seconds)
+    :spent => @salmon.rest(seconds)
+    :under_way | :at_fork | :at_wrong_spring => {
+      was_in = @salmon.current()
+      @salmon.swim(seconds)
+      @seconds += seconds
+      @notice_arrival()
+      @time_tasting(was_in, seconds)
+    }
+  }
+}
+
+// Time makes no choices for her, and takes none of her strength.
+spec fn makes_no_choices(now: Game, before: Game) -> Bool {
+  now.journey.strength == before.journey.strength
+    and identical(now.journey.quest, before.journey.quest)
+    and now.journey.moves == before.journey.moves
+}
+
+// The clock runs, and so the weather changes, from when she sets out until she's home or spent.
+spec fn keeps_time(now: Game, before: Game, seconds: F64) -> Bool {
+  if is_swimming(before) {
+    identical(now.seconds, before.seconds + seconds)
   } else {
-    identical(@seconds, old @seconds + seconds)
+    identical(now.seconds, before.seconds)
   }
+}
 
-  // As soon as she's in a pool, she learns whether it's home.
-  claim if old @place == :under_way and @salmon.is_in_pool() {
-    @place is :at_fork | :at_wrong_spring | :at_home | :spent
-      and (@place == :at_home) == (@journey.turns == @journey.quest.way_home)
-  }
+spec fn is_swimming(game: Game) -> Bool { game.place is not (:at_sea | :at_home | :spent) }
 
-  // She never tastes water that she isn't in.
-  claim every way: List<Side> {
-    @journey.tasted.get(way) == (old @journey.tasted).get(way)
-      or (@salmon.current() is some(side) and way == @journey.turns + [side])
-  }
-
-  // Once she has stayed in a current for long enough, its sample is in the present weather.
-  spec is_swimming = old @place is not (:at_sea | :at_home | :spent)
-  spec is_long_enough = is_swimming and old @seconds_in_current + seconds >= 0.9
-  claim if is_long_enough and @salmon.current() is some(side) and old @salmon.current() == side {
-    @journey.tasted.get(@journey.turns + [side]) == @sky()
-  } else {
-    identical(@journey.tasted, old @journey.tasted)
-  }
-
-  if @place == :at_sea { return @salmon.idle(seconds) }
-  if @place == :spent { return @salmon.rest(seconds) }
-  was_in = @salmon.current()
-  @salmon.swim(seconds)
-  if @place == :at_home { return }
-  @seconds += seconds
+fn Game.notice_arrival(edit self) {
   if @place == :under_way and @salmon.is_in_pool() { @place = @place_reached() }
+}
+
+fn Game.place_reached(self) -> Place {
+  if @journey.turns == @journey.quest.way_home { return :at_home }
+  if @journey.strength < least_cost { return :spent }
+  if @journey.reach().source is :spring(_) { :at_wrong_spring } else { :at_fork }
+}
+
+// As soon as she's in a pool, she learns whether it's home. Time changes no other place.
+spec fn learns_where_she_is(now: Game, before: Game) -> Bool {
+  if before.place != :under_way { return now.place == before.place }
+  if not now.salmon.is_in_pool() { return true }
+  now.place is :at_fork | :at_wrong_spring | :at_home | :spent
+    and (now.place == :at_home) == (now.journey.turns == now.journey.quest.way_home)
+}
+
+// `was_in` is the current that she was in before these seconds passed.
+fn Game.time_tasting(edit self, was_in: Side?, seconds: F64) {
   side = @salmon.current() else return
   @seconds_in_current = if was_in == side { @seconds_in_current + seconds } else { 0.0 }
   if @seconds_in_current >= seconds_to_taste and @journey.tasted_in(side) != @sky() {
@@ -204,8 +222,21 @@ pub fn Game.advance(edit self, seconds: F64) {
   }
 }
 
-fn Game.place_reached(self) -> Place {
-  if @journey.turns == @journey.quest.way_home { return :at_home }
-  if @journey.strength < least_cost { return :spent }
-  if @journey.reach().source is :spring(_) { :at_wrong_spring } else { :at_fork }
+// She never tastes water that she isn't in.
+spec fn tastes_only_her_current(now: Game, before: Game) -> Bool {
+  every way: List<Side> {
+    now.journey.tasted.get(way) == before.journey.tasted.get(way)
+      or (now.salmon.current() is some(side) and way == now.journey.turns + [side])
+  }
+}
+
+// Once she has stayed in a current for long enough, its sample is in the present weather. Until
+// then, no sample changes.
+spec fn tastes_once_she_has_stayed(now: Game, before: Game, seconds: F64) -> Bool {
+  is_long_enough = is_swimming(before) and before.seconds_in_current + seconds >= 0.9
+  if is_long_enough and now.salmon.current() is some(side) and before.salmon.current() == side {
+    now.journey.tasted.get(now.journey.turns + [side]) == now.sky()
+  } else {
+    identical(now.journey.tasted, before.journey.tasted)
+  }
 }
