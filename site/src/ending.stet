@@ -4,6 +4,7 @@ import extra/zoomable { Zoomable }
 import ./brush { Brush }
 import ./chart/chart
 import ./chart/label { Label }
+import ./chart/labeling
 import ./chart/sheet { Sheet }
 import ./narration
 import ./play
@@ -72,7 +73,7 @@ fn unfold(canvas: HTMLCanvasElement) {
     if named_for != canvas.client_width {
       named_for = canvas.client_width
       paper.fit_lettering(F64(canvas.client_width))
-      names = chart.labels(paper, play.world.lands, play.journey)
+      names = labeling.labels(paper, play.world.lands, play.journey)
     }
 
     seconds = if is_done { chart.seconds_to_draw } else { elapsed }

@@ -1,9 +1,10 @@
 // A river that's small enough to work out by hand, and other figures that tests share.
 import ./homing { Quest }
+import ./journey { Journey }
 import ./point { Point }
-import ./river { Reach, Spring }
+import ./river { Reach, Side, Spring }
 import ./taste { Taste }
-import ./watershed { Level }
+import ./watershed { Level, Watershed }
 
 pub const bog = Taste { peat: 80, chalk: 0, iron: 20, pine: 0 }
 pub const downs = Taste { peat: 0, chalk: 60, iron: 0, pine: 40 }
@@ -26,6 +27,16 @@ pub fn small_river() -> Reach {
 // Home is Bog Burn.
 pub fn small_quest() -> Quest {
   homing.choose_home(small_river(), [:right, :left], 10) else panic("Bog Burn was refused")
+}
+
+// Each of `moves` is a branch to swim up, or none to drop back.
+pub fn wander(world: Watershed, moves: [Side?]) -> Journey {
+  var trip = Journey(world.quest)
+  for move in moves {
+    _ = if move is some(side) { trip.ascend(side, :dry) } else { trip.drop_back(:dry) }
+  }
+
+  trip
 }
 
 // The leads that README.md promises. They mustn't be read from Level, since they check it.
