@@ -28,6 +28,7 @@ b { color: var(--foreground); font-weight: 500; font-variant-numeric: tabular-nu
 .strip { display: flex; height: 6px; overflow: hidden; border-radius: 3px }
 .strip span { background: currentcolor; transition: width 0.8s ease-out }
 
+/* The drop and the bars shrink, to make room in the swimming screen's smaller windows. */
 @media (max-width: 24rem) { .drop { width: 4em } }
 
 @media (max-width: 62rem) and (max-height: 42rem), (max-height: 34rem) {

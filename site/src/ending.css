@@ -10,14 +10,19 @@
 
 figure { container: map / inline-size; flex: 9 1 22rem; max-width: max(22rem, 100dvh - 4.5rem); margin: 0 }
 .chart { display: block; width: 100%; height: auto }
-figcaption { margin-top: 0.4rem; color: #a9c6cf; text-align: center }
+figcaption { margin-top: 0.4rem; color: var(--muted-text); text-align: center }
+
+/* A small map has no room for the zoom buttons, so they go under it. */
+@container map (max-width: 34rem) {
+  figure :global(.zoomable > .zoomable-buttons) { position: static; justify-content: end; margin-top: 0.4rem }
+}
 
 .story { display: grid; flex: 1 1 22rem; gap: 1.2rem; max-width: 34rem; padding-block: 1rem }
 h1 { font-size: 2.4rem; line-height: 1.1; outline: none }
 header p { margin-top: 0.4rem; font: 1.25rem var(--font-heading) }
 h2 { margin-bottom: -0.9rem; font-size: 1.6rem }
 h3 { margin: 0 0 0.2rem; font: 1.2rem var(--font-heading) }
-.summary, dt, small { color: #a9c6cf }
+.summary, dt, small { color: var(--muted-text) }
 
 dl { display: flex; justify-content: space-between; gap: 0.8rem; margin: 0 }
 dl > div { display: block }

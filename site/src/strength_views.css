@@ -4,6 +4,7 @@ strong { min-width: 3ch; font-variant-numeric: tabular-nums; text-align: end }
 .bar div { height: 100%; background: #8fdcff; transition: width 0.8s ease-out, background-color 0.8s }
 .low .bar div { background: #ff8f70 }
 
+:global(button):has(.priced) { padding-block: 0 }
 .priced { display: grid; justify-items: center; line-height: 1.1 }
 .cost { border-radius: 2px; color: inherit; font-size: 0.7rem; font-weight: 400; font-variant-numeric: tabular-nums }
 .too-much { background: #8c1d24; color: white; box-shadow: -2px 0 #8c1d24, 2px 0 #8c1d24 }

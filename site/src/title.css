@@ -14,6 +14,7 @@ header p { max-width: 32rem; margin: 0.7rem auto 0; font: italic clamp(1.05rem, 
 
 .panel { display: flex; flex-wrap: wrap; justify-content: center; gap: 1rem 2.5rem; padding: 1.1rem 1.4rem }
 section { display: grid; align-content: space-between; gap: 0.7rem; max-width: 24rem }
+.memory { align-self: start }
 .segmented { display: flex; width: 100%; background: #0005 }
 .segmented button { flex: 1; padding-inline: 0.4rem; border: 0 }
 .about { min-height: 2lh; color: #cfe2e7 }
@@ -22,7 +23,7 @@ footer button { flex: auto; min-height: 2.6rem }
 
 /* In a high-contrast theme, the look marks the chosen size. */
 @media (forced-colors: none) {
-  .segmented button { background: none; color: #a9c6cf }
+  .segmented button { background: none; color: var(--muted-text) }
   .segmented button[aria-pressed="true"] { background: #ffffff2e; color: white }
 }
 
