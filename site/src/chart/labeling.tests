@@ -1,5 +1,5 @@
+import ../rules/fixtures { wander }
 import ../rules/point { Point }
-import ../rules/samples { wander }
 import ../rules/watershed { Level, RiverNumber, Watershed }
 
 fn are_apart(one: Label, other: Label) -> Bool {

@@ -1,5 +1,5 @@
+import ../rules/fixtures { wander }
 import ../rules/river { Side }
-import ../rules/samples { wander }
 import ../rules/watershed { Level, RiverNumber, Watershed }
 
 test "her fifth swim up a stream is still drawn beside it" {

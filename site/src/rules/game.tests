@@ -1,7 +1,7 @@
 import ./bucket
+import ./fixtures { promised_lead, small_quest, small_world }
 import ./journey { Sample }
 import ./logbook
-import ./samples { promised_lead, small_quest }
 import ./taste { Flavor, Taste, likeness }
 import ./watershed { Level, RiverNumber, Watershed }
 
@@ -9,10 +9,16 @@ fn pass(edit game: Game, tenths: Int) {
   for _ in 0..tenths { game.advance(0.1) }
 }
 
-fn at_first_fork(quest: Quest) -> Game {
-  var game = Game(quest, 1)
+fn arrive(edit game: Game) {
+  while game.place == :under_way { game.advance(0.1) }
+}
+
+// The game that the page would play, at the moment when she has swum in from the sea.
+fn at_first_fork(world: Watershed) -> Game {
+  var game = Game(world.quest, world.number)
   game.start()
-  pass(edit game, 90)
+  arrive(edit game)
+  expect game.place == :at_fork and game.seconds < 9.0
   game
 }
 
@@ -27,8 +33,8 @@ test "she stops between the currents, and tastes only the one she drifts into" (
   level: Level,
   side: Side,
 ) {
-  quest = Watershed(number, level).quest
-  var game = at_first_fork(quest)
+  var game = at_first_fork(Watershed(number, level))
+  pass(edit game, 30)
   expect game.place == :at_fork and game.salmon.current() is none
   game.steer(:held(side))
   pass(edit game, 6)
@@ -38,7 +44,7 @@ test "she stops between the currents, and tastes only the one she drifts into" (
 }
 
 test "a second order is ignored while she's under way" {
-  var game = at_first_fork(small_quest())
+  var game = at_first_fork(small_world())
   game.ascend(:right)
   game.ascend(:right)
   game.drop_back()
@@ -46,13 +52,12 @@ test "a second order is ignored while she's under way" {
 }
 
 test "she can leave a wrong spring, but stays at home, where the clock stops" {
-  quest = small_quest()
-  var game = at_first_fork(quest)
+  var game = at_first_fork(small_world())
   game.ascend(:left)
   pass(edit game, 90)
   expect game.place == :at_wrong_spring
   game.drop_back()
-  for side in quest.way_home {
+  for side in small_quest().way_home {
     pass(edit game, 90)
     game.ascend(side)
   }
@@ -81,8 +86,8 @@ test "however she's steered, she moves without jumps and reaches a pool" (
   level: Level,
   orders: List<(Order, u8)>,
 ) {
-  quest = Watershed(number, level).quest
-  var game = at_first_fork(quest)
+  world = Watershed(number, level)
+  var game = at_first_fork(world)
   for (order, tenths) in orders {
     obey(edit game, order)
     for _ in 0..tenths {
@@ -93,7 +98,7 @@ test "however she's steered, she moves without jumps and reaches a pool" (
   }
 
   pass(edit game, 200)
-  banks = channel.channel_at(quest.river, game.journey.turns).banks(game.salmon.z)
+  banks = channel.channel_at(world.quest.river, game.journey.turns).banks(game.salmon.z)
   expect game.place != :under_way and banks.left < game.salmon.x < banks.right
 
   // It's the pool that her turns lead to. Each reach is 40 meters long, with its pool at 33.
@@ -106,7 +111,7 @@ test "she can try any other spring first, and still get home if her strength las
   nth: u8,
 ) {
   set_time_limit(2m)
-  var game = begin(number, level)
+  var game = at_first_fork(Watershed(number, level))
   (way_home, swims) = (copy game.journey.quest.way_home, game.journey.strength / 10)
   ways = game.journey.quest.river.ways_to_springs().filter(way => way != way_home)
   detour = ways[Int(nth) % ways.size]
@@ -129,12 +134,12 @@ test "a player who picks by the tastes shown gets home, however long they dawdle
   level: Level,
   dawdle: u8,
 ) {
-  quest = Watershed(number, level).quest
-  var game = at_first_fork(quest)
+  world = Watershed(number, level)
+  var game = at_first_fork(world)
   while game.place == :at_fork {
     :fork(first, second) = game.journey.reach().source else panic("she isn't at a fork")
-    left = likeness(first.taste(game.sky()), quest.home.taste)
-    right = likeness(second.taste(game.sky()), quest.home.taste)
+    left = likeness(first.taste(game.sky()), world.quest.home.taste)
+    right = likeness(second.taste(game.sky()), world.quest.home.taste)
     expect (left - right).abs() >= promised_lead(level)
     game.ascend(if left > right { :left } else { :right })
     expect game.place == :under_way
@@ -142,18 +147,6 @@ test "a player who picks by the tastes shown gets home, however long they dawdle
   }
 
   expect game.place == :at_home and game.journey.strength >= 10
-}
-
-// The page's own game, which has the weather of its address.
-fn begin(number: RiverNumber, level: Level) -> Game {
-  var game = Game(Watershed(number, level).quest, number)
-  game.start()
-  arrive(edit game)
-  game
-}
-
-fn arrive(edit game: Game) {
-  while game.place == :under_way { game.advance(0.1) }
 }
 
 fn wait_for(edit game: Game, sky: Weather) {
@@ -179,7 +172,7 @@ fn go_back(edit game: Game) {
 }
 
 test "she pays for a branch every time, and for a hint once at each fork" {
-  var game = begin(1, :small)
+  var game = at_first_fork(Watershed(1, :small))
   expect game.journey.strength == 83
   game.take_hint()
   expect game.journey.strength == 75
@@ -193,7 +186,7 @@ test "she pays for a branch every time, and for a hint once at each fork" {
 }
 
 test "she pays as she sets off, even if the rain eases on the way" {
-  var game = begin(2024, :great)
+  var game = at_first_fork(Watershed(2024, :great))
   while game.seconds < 50.0 { game.advance(0.1) }
   game.ascend(:right)
   expect game.sky() == :rain(:downpour, :peat) and game.journey.strength == 119
@@ -202,7 +195,7 @@ test "she pays as she sets off, even if the rain eases on the way" {
 }
 
 test "with 17 in a downpour, she's refused one branch and a hint, and is spent up the other" {
-  var game = begin(2024, :great)
+  var game = at_first_fork(Watershed(2024, :great))
   for _ in 0..7 {
     swim_up(edit game, :left)
     go_back(edit game)
@@ -229,7 +222,7 @@ test "with 17 in a downpour, she's refused one branch and a hint, and is spent u
 
 // She's at the third fork on the way home of small river 1, and her last hint left her exactly 10.
 fn with_ten_remaining() -> Game {
-  var game = begin(1, :small)
+  var game = at_first_fork(Watershed(1, :small))
   swim_up(edit game, :left, sky: :rain(:downpour, :iron))
   for _ in 0..4 {
     swim_up(edit game, :right)
@@ -269,7 +262,8 @@ test "whatever she's told to do, her strength and her fate follow the plain mode
   orders: List<(Effort?, u8)>,
 ) {
   set_time_limit(2m)
-  var game = begin(number, level), remaining = game.journey.strength, hinted = Set<List<Side>>()
+  var game = at_first_fork(Watershed(number, level))
+  var remaining = game.journey.strength, hinted = Set<List<Side>>()
   for (order, tenths) in orders {
     pass(edit game, Int(tenths))
     turns = copy game.journey.turns
@@ -309,7 +303,7 @@ fn drift_into(edit game: Game, side: Side) {
 fn sample_of(game: Game, side: Side) -> Sample? { game.journey.sample(side, game.sky()) }
 
 test "a sample follows the weather while she stays, and a return takes the usual moment" {
-  var game = begin(1, :small)
+  var game = at_first_fork(Watershed(1, :small))
   downpour = Weather.rain(:downpour, :chalk)
   dry_left = Taste { peat: 12, chalk: 17, iron: 22, pine: 49 }
   wet_left = Taste { peat: 11, chalk: 24, iron: 20, pine: 45 }
@@ -344,7 +338,7 @@ test "however she's steered, her samples follow the plain model" (
   orders: List<(Order, u8)>,
 ) {
   set_time_limit(2m)
-  var game = begin(number, level), tasted = Map<List<Side>, Weather>()
+  var game = at_first_fork(Watershed(number, level)), tasted = Map<List<Side>, Weather>()
 
   // The branch whose current she's in, and the eighths of a second since she entered it.
   var within: List<Side>? = none, stayed = 0

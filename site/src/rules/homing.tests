@@ -1,4 +1,4 @@
-import ./samples { bog, downs, fork, small_river, stream, woods }
+import ./fixtures { bog, downs, fork, small_river, stream, woods }
 
 test "a stream that stands out at both forks can be home" {
   quest = choose_home(small_river(), [:right, :left], 10) else panic("Bog Burn was refused")

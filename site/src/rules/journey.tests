@@ -1,4 +1,4 @@
-import ./samples { small_quest }
+import ./fixtures { small_quest }
 
 test "she can't swim past a spring, or back out to sea" {
   var journey = Journey(small_quest())

@@ -1,4 +1,4 @@
-import ./samples { small_quest }
+import ./fixtures { small_quest }
 
 test "a detour is swum twice, and each choice is judged in its own weather" {
   quest = small_quest()

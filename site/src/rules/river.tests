@@ -1,4 +1,4 @@
-import ./samples { small_river }
+import ./fixtures { small_river }
 
 test "the mouth carries all three springs, mixed by their flows" {
   expect small_river().water(:dry).flow == 1000

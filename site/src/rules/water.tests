@@ -1,7 +1,5 @@
+import ./fixtures { bog, downs }
 import ./taste { blend, likeness }
-
-const bog = Taste { peat: 80, chalk: 0, iron: 20, pine: 0 }
-const downs = Taste { peat: 0, chalk: 60, iron: 0, pine: 40 }
 
 test "three parts of one water to one of another taste three quarters of the first" {
   mixed = mix(Water(300, bog), Water(100, downs))

@@ -1,6 +1,6 @@
 import crc
 import ./bucket { Bucket, reaches_of }
-import ./samples { promised_lead }
+import ./fixtures { promised_lead }
 import ./weather { Weather }
 
 // These are written out again, so that a slip in Level's own table is noticed.

@@ -1,5 +1,5 @@
 import test_tabs { BrowserTab, css, wait }
-import ../rules/samples { small_quest }
+import ../rules/fixtures { small_quest }
 import ../steps { at_first_fork, swim }
 
 test "the ribbons follow the weather of the game" {

@@ -1,4 +1,4 @@
-import ../rules/samples { small_river, woods }
+import ../rules/fixtures { small_river, woods }
 
 test "each current is drawn with its share of the flow, on its own side of the pool" {
   [_, left, right, ..] =

@@ -1,4 +1,4 @@
-// A river that's small enough to work out by hand, and other figures that tests share.
+// A river that's small enough to work out by hand, and the other things that tests share.
 import ./homing { Quest }
 import ./journey { Journey }
 import ./point { Point }
@@ -27,6 +27,11 @@ pub fn small_river() -> Reach {
 // Home is Bog Burn.
 pub fn small_quest() -> Quest {
   homing.choose_home(small_river(), [:right, :left], 10) else panic("Bog Burn was refused")
+}
+
+// The same quest, in the weather of river 1.
+pub fn small_world() -> Watershed {
+  Watershed { number: 1, level: :small, lands: [], quest: small_quest() }
 }
 
 // Each of `moves` is a branch to swim up, or none to drop back.
