@@ -156,7 +156,8 @@ await withTab(async tab => {
   await inEachTheme(tab, checkFork);
   await checkNothingIsLost(tab, "a fork");
 
-  // Six wrong turns leave her too weak for a hint, and one more leaves her spent.
+  // Six wrong turns leave her too weak for a hint, and one more leaves her spent. It's a long swim,
+  // and a small window is quicker to paint.
   await tab.resize(390, 700);
   await tab.visit("/?river=10&size=small");
   await press("Swim in from the sea", 8);

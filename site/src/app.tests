@@ -2,7 +2,8 @@ import test_tabs { BoundingBox, BrowserTab, becomes_true, css, open_tab, wait }
 import ./color { rgb }
 import ./scene/camera { Camera }
 import ./steps {
-  at_first_fork, drift_between, prompt, swim, taste, wait_for, with_17_in_a_downpour,
+  at_first_fork, drift_between, prompt, shrink_for_speed, swim, taste, wait_for,
+  with_17_in_a_downpour,
 }
 
 with test_tabs
@@ -141,7 +142,7 @@ test "the panels fit those windows with the reason for a refusal too" {
 test "the panels fit those windows with samples from other weather too" {
   set_time_limit(12m)
   tab = at_first_fork(level: each("small", "great"), by_touch: each(false, true))
-  tab.resize(390, 700)
+  shrink_for_speed(tab)
   swim(tab, ["Swim up left", "Drop back", "Swim up right", "Drop back"])
   wait_for(tab, "A downpour on the chalk downs")
   taste(tab, "left")
@@ -166,16 +167,14 @@ test "on a touch screen, the panels fit those windows when a card names its weat
 
 fn check_fit(tab: BrowserTab, said: Str) {
   expect prompt(tab).starts_with(said) and misfits(tab) == []
-
-  // A small window is quicker to paint.
-  tab.resize(390, 700)
+  shrink_for_speed(tab)
 }
 
 // These rivers have the longest names, and the great one's flows have the most digits.
 const wordiest_rivers = [("small", 2080), ("great", 2364)]
 
 fn check_fit_with_each_prompt(tab: BrowserTab) {
-  tab.resize(390, 700)
+  shrink_for_speed(tab)
   expect tab.texts(css(".left h2")) == ["River Findhorn"]
   swim(tab, ["Swim up left", "Drop back", "Swim up right", "Drop back"])
   wait_for(tab, "A downpour on the peat moors")

@@ -3,8 +3,8 @@ import ./rules/point { Point }
 import ./rules/river { Side }
 import ./rules/watershed { Watershed }
 import ./steps {
-  at_ending_after_detour, at_first_fork, at_sea, prompt, river_in_address, swim, swim_when_dry,
-  time_shown, wait_for, with_17_in_a_downpour,
+  at_ending_after_detour, at_first_fork, at_sea, prompt, river_in_address, shrink_for_speed, swim,
+  swim_when_dry, time_shown, wait_for, with_17_in_a_downpour,
 }
 
 with test_tabs
@@ -41,7 +41,7 @@ test "the ending adds up her journey, and lists each choice" {
 test "home with nothing left after 4:20, she lays 500 eggs" {
   set_time_limit(5m)
   tab = at_first_fork()
-  tab.resize(390, 700)
+  shrink_for_speed(tab)
   wait_for(tab, "A downpour on the iron hills")
   swim(tab, ["Swim up left"])
   for _ in 0..4 { swim_when_dry(tab, ["Swim up right", "Drop back"]) }
@@ -57,7 +57,7 @@ test "home with nothing left after 4:20, she lays 500 eggs" {
 test "home after ten minutes, her sum is below zero, and she still lays 500 eggs" {
   set_time_limit(8m)
   tab = at_first_fork()
-  tab.resize(390, 700)
+  shrink_for_speed(tab)
   swim_when_dry(tab, ["Swim up left", "Swim up right"])
   expect becomes_true(10m, () => time_shown(tab) == "10:00")
   swim(tab, ["Swim up left"])
@@ -77,7 +77,7 @@ test "a long river's ending offers a bigger river, and a great one's offers anot
     ("great", 2024, "Try another river", "right right right left right right"),
   )
   tab = at_first_fork(level, number)
-  tab.resize(390, 700)
+  shrink_for_speed(tab)
   for side in way_home.words() { swim(tab, ["Swim up {side}"]) }
   expect prompt(tab) == "This is the water. She is home."
   wait(5s)
@@ -88,9 +88,24 @@ test "a long river's ending offers a bigger river, and a great one's offers anot
   expect next != number
 }
 
-fn color_on_great_map(tab: BrowserTab, at: Point) -> (Int, Int, Int) {
-  side = tab.bounding_box(css(".chart")).width
-  pixel = tab.color_at(css(".chart"), side * (0.5 + at.x / 35.84), side * (0.93 - at.y / 35.84))
+// Where a place is, in pixels from the map's corner. The place is in kilometers from the river's
+// mouth, which is half way across and 93% of the way down, and the map is 2.24 of the basin's radii
+// wide. That's written out again here, so that it checks sheet.stet.
+fn on_map(tab: BrowserTab, radius: F64, place: Point) -> Point {
+  across = 2.24 * radius
+  Point { x: 0.5 + place.x / across, y: 0.93 - place.y / across }
+    * tab.bounding_box(css(".chart")).width
+}
+
+// Of the basins, in kilometers.
+const small_radius = 8.0
+const great_radius = 16.0
+
+const home_gold = (255, 226, 170)
+const trail_blue = (96, 205, 255)
+
+fn map_color(tab: BrowserTab, at: Point) -> (Int, Int, Int) {
+  pixel = tab.color_at(css(".chart"), at.x, at.y)
   (pixel.r, pixel.g, pixel.b)
 }
 
@@ -115,19 +130,18 @@ test "when she's spent, the ending says where, and has no word of eggs or young"
   wait(8s)
   quest = Watershed(2024, :great).quest
   stop = quest.river.at([:right]).head
-  expect color_on_great_map(tab, quest.home_stream().head) == (255, 226, 170)
-  expect color_on_great_map(tab, stop) == (16, 34, 38)
-  expect color_on_great_map(tab, stop - Point { x: 0.4 }) == (96, 205, 255)
+  expect map_color(tab, on_map(tab, great_radius, quest.home_stream().head)) == home_gold
+  expect map_color(tab, on_map(tab, great_radius, stop)) == (16, 34, 38)
+  expect map_color(tab, on_map(tab, great_radius, stop - Point { x: 0.4 })) == trail_blue
 }
 
-// Whether her blue trail passes within about 300 meters of this place, which is in kilometers.
+// Whether her trail passes within about 300 meters of this place on a small river.
 fn has_trail(tab: BrowserTab, east: F64, north: F64) -> Bool {
-  side = tab.bounding_box(css(".chart")).width
-  (x, y) = (side * (0.5 + east / 17.92), side * (0.93 - north / 17.92))
+  middle = on_map(tab, small_radius, Point { x: east, y: north })
   for across in -12..=12 by 2 {
     for down in -12..=12 by 3 {
-      pixel = tab.color_at(css(".chart"), x + F64(across), y + F64(down))
-      if (pixel.r, pixel.g, pixel.b) == (96, 205, 255) { return true }
+      near = middle + Point { x: F64(across), y: F64(down) }
+      if map_color(tab, near) == trail_blue { return true }
     }
   }
 
@@ -145,9 +159,7 @@ test "the map has her trail on the streams that she swam, and on no others" {
   // These are on Flint Brook, the upper Forge Brook and the upper Brora.
   expect not (has_trail(tab, -3.5, 7.1) or has_trail(tab, 3.3, 7.3) or has_trail(tab, -1.7, 11.4))
 
-  side = tab.bounding_box(css(".chart")).width
-  home = tab.color_at(css(".chart"), side * (0.5 - 4.67 / 17.92), side * (0.93 - 12.42 / 17.92))
-  expect (home.r, home.g, home.b) == (255, 226, 170)
+  expect map_color(tab, on_map(tab, small_radius, Point { x: -4.67, y: 12.42 })) == home_gold
 
   tab.click("Try a bigger river")
   expect tab.has_text(css(".about"), "has 20 streams")

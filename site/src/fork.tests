@@ -1,6 +1,9 @@
 import test_tabs { BrowserTab, css, role, wait }
 import ./rules/watershed { Watershed }
-import ./steps { at_first_fork, at_sea, drift_between, prompt, swim, taste, wait_for }
+import ./steps {
+  at_first_fork, at_sea, drift_between, prompt, shrink_for_speed, strength_shown, swim, taste,
+  wait_for,
+}
 
 with test_tabs
 
@@ -113,7 +116,7 @@ test "a sample stays as she tasted it once she leaves, until she tastes it afres
   expect card(tab, "left") == "12%, 17%, 22%, 49%, 64% like home"
   expect card(tab, "right")
     == "33%, 19%, 27%, 21%, 36% like home, Tasted in a downpour on the chalk downs [Taste]"
-  expect tab.texts(css(".strength strong")) == ["83"]
+  expect strength_shown(tab) == "83"
 }
 
 test "samples are still there when she drops back, and starting over clears them" {
@@ -138,7 +141,7 @@ test "samples are still there when she drops back, and starting over clears them
 test "an old sample is named only in other weather, and the ending goes by the weather of her choice" {
   set_time_limit(5m)
   tab = at_first_fork(level: "great", number: 2024)
-  tab.resize(390, 700)
+  shrink_for_speed(tab)
   taste(tab, "right")
   taste(tab, "left")
   wait_for(tab, "A downpour on the peat moors")
@@ -148,7 +151,7 @@ test "an old sample is named only in other weather, and the ending goes by the w
   wait_for(tab, "A downpour on the chalk downs")
   expect card(tab, "right") == "16%, 33%, 18%, 33%, Tasted under clear skies [Taste]"
   swim(tab, ["Swim up right"])
-  expect tab.texts(css(".strength strong")) == ["115"]
+  expect strength_shown(tab) == "115"
 
   for side in Watershed(2024, :great).quest.way_home[1..] { swim(tab, ["Swim up {side.name}"]) }
   wait(5s)
@@ -160,7 +163,7 @@ test "an old sample is named only in other weather, and the ending goes by the w
 test "samples from two storms favor the wrong branch, so she's asked to taste again" {
   set_time_limit(5m)
   tab = at_first_fork(level: "great", number: 218)
-  tab.resize(390, 700)
+  shrink_for_speed(tab)
   expect tab.texts(css(".memory b")) == ["34%", "22%", "3%", "41%"]
   wait_for(tab, "A downpour on the pine woods")
   taste(tab, "left")
@@ -179,7 +182,7 @@ test "samples from two storms favor the wrong branch, so she's asked to taste ag
 test "the prompt names each sample that isn't from the present weather, and she can still swim up" {
   set_time_limit(4m)
   tab = at_first_fork()
-  tab.resize(390, 700)
+  shrink_for_speed(tab)
   taste(tab, "left")
   taste(tab, "right")
   wait_for(tab, "A downpour on the chalk downs")
@@ -192,13 +195,13 @@ test "the prompt names each sample that isn't from the present weather, and she 
   expect prompt(tab) == "The weather has changed. Taste both again."
   tab.click("Swim up left")
   expect prompt(tab) == "She swims on up the River Brora."
-  expect tab.texts(css(".strength strong")) == ["68"]
+  expect strength_shown(tab) == "68"
 }
 
 test "two samples from the same past weather get the usual prompt" {
   set_time_limit(2m)
   tab = at_first_fork()
-  tab.resize(390, 700)
+  shrink_for_speed(tab)
   taste(tab, "left")
   taste(tab, "right")
   drift_between(tab)
@@ -210,7 +213,7 @@ test "two samples from the same past weather get the usual prompt" {
 test "off the way home she's asked to taste again just the same, until she takes a hint" {
   set_time_limit(2m)
   tab = at_first_fork()
-  tab.resize(390, 700)
+  shrink_for_speed(tab)
   swim(tab, ["Swim up right"])
   taste(tab, "right")
   taste(tab, "left")

@@ -1,5 +1,5 @@
 import test_tabs { BrowserTab, css, wait }
-import ./steps { at_first_fork, at_sea, prompt, swim }
+import ./steps { at_first_fork, at_sea, prompt, shrink_for_speed, swim }
 
 with test_tabs
 
@@ -21,7 +21,7 @@ fn set_out_again(tab: BrowserTab) {
 test "the first swim home is a new best, which outlasts an equal swim, a worse one and a spent one" {
   set_time_limit(8m)
   tab = at_first_fork()
-  tab.resize(390, 700)
+  shrink_for_speed(tab)
   finish(tab, way_home)
   expect tab.is_visible("0:27") and tab.is_visible("3,000 + 2,650 − 270 = 5,380")
   expect tab.is_visible("She laid 5,380 eggs") and best_shown(tab) == "A new best"

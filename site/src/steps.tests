@@ -29,6 +29,9 @@ pub fn at_first_fork(level: Str = "small", number: Int = 1, by_touch: Bool = fal
   tab
 }
 
+// For a long swim. Every frame has to be painted, and a phone's window has far fewer pixels.
+pub fn shrink_for_speed(tab: BrowserTab) { tab.resize(390, 700) }
+
 // Presses each button, and waits for her to reach the next pool.
 pub fn swim(tab: BrowserTab, buttons: [Str]) {
   for button in buttons {
@@ -78,9 +81,7 @@ pub fn swim_when_dry(tab: BrowserTab, buttons: [Str]) {
 // She's at the first fork of great river 2024, in the downpour on the peat moors.
 pub fn with_17_in_a_downpour(by_touch: Bool = false) -> BrowserTab {
   tab = at_first_fork(level: "great", number: 2024, by_touch: by_touch)
-
-  // It's a long swim, and a small window is quicker to paint.
-  tab.resize(390, 700)
+  shrink_for_speed(tab)
   for _ in 0..8 { swim_when_dry(tab, ["Swim up left", "Drop back"]) }
   swim_when_dry(tab, ["Swim up left", "Hint", "Drop back", "Swim up right", "Hint", "Drop back"])
   wait_for(tab, "A downpour on the peat moors")

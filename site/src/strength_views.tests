@@ -1,6 +1,7 @@
 import test_tabs { BrowserTab, css, wait }
 import ./steps {
-  at_first_fork, prompt, strength_shown, swim, swim_when_dry, wait_for, with_17_in_a_downpour,
+  at_first_fork, prompt, shrink_for_speed, strength_shown, swim, swim_when_dry, wait_for,
+  with_17_in_a_downpour,
 }
 
 with test_tabs
@@ -44,7 +45,7 @@ test "her strength's bar keeps its usual color at 30, and takes its low one at 2
   (sky, remaining, is_low) =
     each(("Rain on the chalk downs", "30", false), ("A downpour on the chalk downs", "29", true))
   tab = at_first_fork()
-  tab.resize(390, 700)
+  shrink_for_speed(tab)
   for _ in 0..4 { swim_when_dry(tab, ["Swim up right", "Drop back"]) }
   expect strength_shown(tab) == "43"
   wait_for(tab, sky)

@@ -5,7 +5,7 @@ import ./rules/river { Reach, Side }
 import ./rules/taste { Flavor }
 import ./rules/watershed { Watershed }
 import ./rules/weather { Rain, Weather }
-import ./steps { at_first_fork, prompt, swim, time_shown, wait_for }
+import ./steps { at_first_fork, prompt, shrink_for_speed, swim, time_shown, wait_for }
 
 with test_tabs
 
@@ -146,7 +146,7 @@ test "on a great river, a player who reads nothing but the panels gets home" {
 test "the time runs as she swims, stands still for the help, and ends as the ending's" {
   set_time_limit(3m)
   tab = at_first_fork()
-  tab.resize(390, 700)
+  shrink_for_speed(tab)
 
   // The frames' times add up to a hair under each whole second, so this reads it between seconds.
   wait(500ms)
