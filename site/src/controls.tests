@@ -94,6 +94,17 @@ test "an up arrow that has been down all along doesn't choose for her" {
   expect current(tab) == "River Brora"
 }
 
+test "on a phone, either way up, a finger steers her into a current" {
+  set_time_limit(2m)
+  tab = at_first_fork()
+  (width, height) = each((360, 700), (740, 360))
+  tab.resize(width, height)
+  tab.finger_down(css(".underwater"), 100.0, 0.42 * F64(height))
+  tab.finger_up()
+  wait(3s)
+  expect tab.is_visible("64% like home")
+}
+
 test "a second thumb goes on steering when the first is lifted" {
   set_time_limit(2m)
   tab = at_first_fork()

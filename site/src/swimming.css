@@ -6,7 +6,9 @@
      phone   any other that's up to 992 by over 640              two      compact
      short   under 560 by up to 640                              two      compact
      low     560 to 992 by up to 640, or wider by up to 544      three    compact
-*/
+
+   `tightest_windows` in layout.tests has windows for each of these names. A test there fails if a
+   breakpoint in this sheet, fork.css or blends.css has no window next to it. */
 
 /* ---- The panels, in any layout ---- */
 
