@@ -97,6 +97,8 @@ pub proof fn taste_leads_home(run: Game, side: Side, now: Weather) {
   claim if trip.hint_count() == 0 and is_next { not is_beyond_her(trip, :swim_up(side), now) }
 
   taste_keeps_to_the_way(trip, count)
+
+  // She's on the way home, so step 1 says which current is next.
   more_like_is_homeward(quest, count, side, now)
   allowance_grows(quest, count, quest.way_home.size)
   if count < quest.way_home.size {
